@@ -1,0 +1,70 @@
+const white = 0
+const blue = 1
+
+fn is_near(a: Vector, b: Vector) -> Bool { (a - b).length() < 1e-6 }
+
+// 100 wide and 60 long, with 5 of white under 15 of blue.
+fn Clay.two_layers(edit self) -> FormId {
+  bottom = @slab(white, vec3(100.0, 5.0, 60.0))
+  top = @slab(blue, vec3(100.0, 15.0, 60.0))
+  @join([bottom, top], :height)
+}
+
+test "a stack lists its parts from the bottom" {
+  var clay = Clay.new()
+  stack = clay.two_layers()
+  expect is_near(clay.size(stack), vec3(100.0, 20.0, 60.0))
+  expect clay.trace(stack, vec3(0.0, -0.51, 0.0)).color == white
+  expect clay.trace(stack, vec3(0.0, -0.49, 0.0)).color == blue
+  expect is_near(clay.trace(stack, vec3(0.3, 0.25, -0.7)).point, vec3(0.3, 0.0, -0.7))
+}
+
+test "a part that doesn't fit is pressed to the first one's face" {
+  var clay = Clay.new()
+  wide = clay.slab(white, vec3(100.0, 10.0, 60.0))
+  narrow = clay.slab(blue, vec3(50.0, 10.0, 30.0))
+  stack = clay.join([wide, narrow], :height)
+  expect is_near(clay.size(stack), vec3(100.0, 12.5, 60.0))
+  expect clay.trace(stack, vec3(0.9, 0.61, 0.9)).color == blue
+}
+
+test "flattening and stretching keep the volume" {
+  var clay = Clay.new()
+  stack = clay.two_layers()
+  for (spread, size) in [
+    (Spread.both_ways, vec3(200.0, 5.0, 120.0)),
+    (Spread.keeping_width, vec3(100.0, 5.0, 240.0)),
+    (Spread.keeping_length, vec3(400.0, 5.0, 60.0)),
+  ] {
+    flat = clay.flatten(stack, 5.0, spread)
+    expect is_near(clay.size(flat), size)
+  }
+
+  long = clay.stretch(stack, 240.0)
+  expect is_near(clay.size(long), vec3(50.0, 10.0, 240.0))
+}
+
+test "a cut piece that's put back together is as it was" {
+  var clay = Clay.new()
+  stack = clay.two_layers()
+  axis = each(Axis.all)
+  (near, far) = clay.cut(stack, axis, 0.3)
+  whole = clay.join([near, far], axis)
+  point = vec3(each(-0.9, 0.2), each(-0.8, 0.6), each(-0.7, 0.4))
+  expect is_near(clay.size(whole), clay.size(stack))
+  expect clay.trace(whole, point).lump == clay.trace(stack, point).lump
+  expect is_near(clay.trace(whole, point).point, clay.trace(stack, point).point)
+}
+
+test "clay that's been kneaded a hundred times still holds both colors" {
+  var clay = Clay.new()
+  var dough = clay.two_layers()
+  for _ in 0..100 {
+    (left, right) = clay.cut(dough, :width, 0.5)
+    stacked = clay.join([left, right], :height)
+    dough = clay.flatten(stacked, 20.0, :keeping_length)
+  }
+
+  heights = List.filled_by(1000, i => F64(i) / 500.0 - 0.999)
+  expect 200 < heights.count(y => clay.trace(dough, vec3(0.1, y, 0.1)).color == white) < 300
+}
