@@ -4,20 +4,42 @@
 // a pattern stays sharp however often it's worked. Points are in a piece's own coordinates, which
 // run from -1 to 1 between each pair of opposite faces. Flattening and stretching therefore change
 // a piece's size and leave its points alone.
+import math { pi }
 import vectors { vec3 }
-import ./space { Axis, Vector, volume }
+import ./space { Axis, Vector }
+import ./warps { Warp }
 import ./weights { ColorId }
 
 pub type FormId = index of Clay.forms
 
 pub type Clay { forms: List<Form> = [] }
 
+// A log is round, lies along the length, and has its diameter as its width and its height.
+pub type Outline = block | log
+
 // Sizes are in millimeters.
-type Form { size: Vector, source: Source }
+pub data Shape { outline: Outline, size: Vector }
+
+pub fn Shape.volume(self) -> F64 {
+  box = @size.x * @size.y * @size.z
+  match @outline {
+    :block => box
+    :log => box * pi / 4.0
+  }
+}
+
+// The shape with the same volume and length whose width equals its height.
+fn Shape.evened(self, outline: Outline) -> Shape {
+  side = (@volume() / Shape { outline, size: vec3(1.0, 1.0, @size.z) }.volume()).sqrt()
+  Shape { outline, size: vec3(side, side, @size.z) }
+}
+
+type Form { shape: Shape, source: Source }
 
 type Source =
   | lump(ColorId)
   | resized(FormId)
+  | warped(FormId, Warp)
   | joined(Axis, List<Part>)
   | cut_from(FormId, Axis, Span)
 
@@ -30,24 +52,30 @@ pub data Origin { lump: FormId, color: ColorId, point: Vector }
 
 pub fn Clay.new() -> Clay { Clay {} }
 
-pub fn Clay.size(self, form: FormId) -> Vector { @forms[form].size }
+pub fn Clay.shape(self, form: FormId) -> Shape { @forms[form].shape }
+pub fn Clay.size(self, form: FormId) -> Vector { @shape(form).size }
 
-fn Clay.add(edit self, take form: Form) -> FormId {
-  @forms.push(form)
+fn Clay.add(edit self, shape: Shape, take source: Source) -> FormId {
+  @forms.push(Form { shape, source })
   FormId.at(@forms, @forms.size - 1)
 }
 
 pub fn Clay.slab(edit self, color: ColorId, size: Vector) -> FormId {
-  @add(Form { size, source: :lump(color) })
+  @add(Shape { outline: :block, size }, :lump(color))
 }
 
-// Puts the parts in a row along the axis. Each is pressed to fit the first one's face.
-pub fn Clay.join(edit self, parts: [FormId], axis: Axis) -> FormId {
-  require not parts.is_empty()
+// Puts the pieces in a row along the axis. Each is pressed to fit the first one's face.
+pub fn Clay.join(edit self, pieces: [FormId], axis: Axis) -> FormId {
+  require not pieces.is_empty()
 
-  first_size = @size(parts[0])
-  face_area = volume(axis.replaced(first_size, 1.0))
-  depths = parts.map(part => volume(@size(part)) / face_area)
+  stays_round = axis == :length and pieces.all(piece => @shape(piece).outline == :log)
+  var parts = List<FormId>()
+  for piece in pieces {
+    parts.push(if stays_round { piece } else { @as_block(piece) })
+  }
+
+  first = @shape(parts[0])
+  depths = parts.map(part => axis.of(first.size) * @shape(part).volume() / first.volume())
   total_depth = depths.sum()
 
   var placed = List<Part>(), low = -1.0
@@ -57,11 +85,12 @@ pub fn Clay.join(edit self, parts: [FormId], axis: Axis) -> FormId {
     low = high
   }
 
-  @add(Form { size: axis.replaced(first_size, total_depth), source: :joined(axis, placed) })
+  @add(Shape { ..first, size: axis.replaced(first.size, total_depth) }, :joined(axis, placed))
 }
 
 // Cuts off the first `fraction` of the axis. Returns that part and the rest.
-pub fn Clay.cut(edit self, form: FormId, axis: Axis, fraction: F64) -> (FormId, FormId) {
+pub fn Clay.cut(edit self, piece: FormId, axis: Axis, fraction: F64) -> (FormId, FormId) {
+  form = if axis == :length { piece } else { @as_block(piece) }
   knife = 2.0 * fraction - 1.0
   near = @portion(form, axis, Span { low: -1.0, high: knife })
   far = @portion(form, axis, Span { low: knife, high: 1.0 })
@@ -69,32 +98,80 @@ pub fn Clay.cut(edit self, form: FormId, axis: Axis, fraction: F64) -> (FormId, 
 }
 
 fn Clay.portion(edit self, form: FormId, axis: Axis, span: Span) -> FormId {
-  whole = @size(form)
-  size = axis.replaced(whole, axis.of(whole) * span.half_extent())
-  @add(Form { size, source: :cut_from(form, axis, span) })
+  whole = @shape(form)
+  size = axis.replaced(whole.size, axis.of(whole.size) * span.half_extent())
+  @add(Shape { ..whole, size }, :cut_from(form, axis, span))
 }
 
 // The directions in which flattened clay may spread.
 pub type Spread = both_ways | keeping_width | keeping_length
 
-pub fn Clay.flatten(edit self, form: FormId, height: F64, spread: Spread) -> FormId {
-  size = @size(form)
-  growth = size.y / height
-  @resize(form, match spread {
-    :both_ways => vec3(size.x * growth.sqrt(), height, size.z * growth.sqrt())
-    :keeping_width => vec3(size.x, height, size.z * growth)
-    :keeping_length => vec3(size.x * growth, height, size.z)
+pub fn Clay.flatten(edit self, piece: FormId, height: F64, spread: Spread) -> FormId {
+  size = @size(piece)
+  block = @as_block(piece)
+  footprint = @shape(piece).volume() / height
+  width = match spread {
+    :both_ways => (footprint * size.x / size.z).sqrt()
+    :keeping_width => size.x
+    :keeping_length => footprint / size.z
+  }
+
+  @add(Shape { outline: :block, size: vec3(width, height, footprint / width) }, :resized(block))
+}
+
+pub fn Clay.stretch(edit self, piece: FormId, length: F64) -> FormId {
+  shape = @shape(piece)
+  shrink = (shape.size.z / length).sqrt()
+  size = vec3(shape.size.x * shrink, shape.size.y * shrink, length)
+  @add(Shape { ..shape, size }, :resized(piece))
+}
+
+pub fn Clay.square(edit self, piece: FormId) -> FormId {
+  shape = @shape(piece)
+  @add(shape.evened(:block), match shape.outline {
+    :block => :resized(piece)
+    :log => :warped(piece, :squared)
   })
 }
 
-pub fn Clay.stretch(edit self, form: FormId, length: F64) -> FormId {
-  size = @size(form)
-  shrink = (size.z / length).sqrt()
-  @resize(form, vec3(size.x * shrink, size.y * shrink, length))
+pub fn Clay.round(edit self, piece: FormId) -> FormId {
+  shape = @shape(piece)
+  if shape.outline == :log { piece } else { @add(shape.evened(:log), :warped(piece, :rounded)) }
 }
 
-fn Clay.resize(edit self, form: FormId, size: Vector) -> FormId {
-  @add(Form { size, source: :resized(form) })
+// A log is knocked square before any step that needs flat sides.
+fn Clay.as_block(edit self, piece: FormId) -> FormId {
+  if @shape(piece).outline == :block { piece } else { @square(piece) }
+}
+
+pub fn Clay.roll_up(edit self, piece: FormId) -> FormId {
+  sheet = @as_block(piece)
+  log = @shape(sheet).evened(:log)
+  @add(log, :warped(sheet, :rolled(log.size.x / 2.0 / @size(sheet).y)))
+}
+
+// A block is twisted as a log, and then paddled back to the shape that it had.
+pub fn Clay.twist(edit self, piece: FormId, degrees: F64) -> FormId {
+  shape = @shape(piece)
+  log = @round(piece)
+  twisted = @add(@shape(log), :warped(log, :twisted(degrees.to_radians())))
+  if shape.outline == :log { twisted } else { @add(shape, :warped(twisted, :squared)) }
+}
+
+pub type Quarters = Int where 0 <= it < 4
+
+// Turns the piece clockwise, for someone who looks along the axis.
+pub fn Clay.turn(edit self, piece: FormId, axis: Axis, quarters: Quarters) -> FormId {
+  keeps_its_length = axis == :length or quarters % 2 == 0
+  var form = if keeps_its_length { piece } else { @as_block(piece) }
+  (right, up) = axis.right_and_up()
+  for _ in 0..quarters {
+    shape = @shape(form)
+    size = up.replaced(right.replaced(shape.size, up.of(shape.size)), right.of(shape.size))
+    form = @add(Shape { ..shape, size }, :warped(form, :quarter_turned(axis)))
+  }
+
+  form
 }
 
 // Runs the steps backward from a point of a piece to the lump where its clay started.
@@ -104,6 +181,10 @@ pub fn Clay.trace(self, piece: FormId, start: Vector) -> Origin {
     match @forms[form].source {
       :lump(color) => return Origin { lump: form, color, point }
       :resized(before) => form = before
+      :warped(before, warp) => {
+        form = before
+        point = warp.undo(point)
+      }
       :joined(axis, parts) => {
         part = part_at(parts, axis.of(point))
         form = part.form

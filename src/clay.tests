@@ -68,3 +68,57 @@ test "clay that's been kneaded a hundred times still holds both colors" {
   heights = List.filled_by(1000, i => F64(i) / 500.0 - 0.999)
   expect 200 < heights.count(y => clay.trace(dough, vec3(0.1, y, 0.1)).color == white) < 300
 }
+
+test "a roll winds from the left edge, with the top face inside and the seam underneath" {
+  var clay = Clay.new()
+  sheet = clay.two_layers()
+  thin = clay.flatten(sheet, 4.0, :keeping_length)
+  log = clay.roll_up(thin)
+  diameter = (4.0 * 500.0 * 4.0 / pi).sqrt()
+  expect clay.shape(log).outline == :log and is_near(clay.size(log), vec3(diameter, diameter, 60.0))
+  expect clay.trace(log, vec3(0.001, 0.0, 0.0)).point.x < -0.99
+  expect clay.trace(log, vec3(-0.05, -0.9987, 0.0)).point.x > 0.99
+  expect clay.trace(log, vec3(0.0, 0.9999, 0.0)).color == white
+
+  // Going inward, the same color comes around again after each thickness of the sheet.
+  for turn in 1..5 {
+    face = 1.0 - F64(turn) * 8.0 / diameter
+    expect clay.trace(log, vec3(0.001, -face + 0.01, 0.0)).color == white
+    expect clay.trace(log, vec3(0.001, -face - 0.01, 0.0)).color == blue
+  }
+}
+
+test "a twist holds the front still and turns the back clockwise" {
+  var clay = Clay.new()
+  stack = clay.two_layers()
+  piece = if each(false, true) { clay.round(stack) } else { stack }
+  twisted = clay.twist(piece, 90.0)
+  expect clay.shape(twisted) == clay.shape(piece)
+  expect clay.trace(twisted, vec3(0.0, -0.8, -1.0)).color == white
+  expect clay.trace(twisted, vec3(0.0, -0.8, 1.0)).color == blue
+  expect clay.trace(twisted, vec3(-0.8, 0.0, 1.0)).color == white
+}
+
+test "a quarter turn brings the bottom to the left" {
+  var clay = Clay.new()
+  stack = clay.two_layers()
+  turned = clay.turn(stack, :length, 1)
+  expect is_near(clay.size(turned), vec3(20.0, 100.0, 60.0))
+  expect clay.trace(turned, vec3(-0.8, 0.0, 0.0)).color == white
+  expect clay.trace(turned, vec3(0.0, -0.8, 0.0)).color == blue
+}
+
+test "logs stay round only when they're cut or joined end to end" {
+  var clay = Clay.new()
+  stack = clay.two_layers()
+  log = clay.round(stack)
+  axis = each(Axis.all)
+  (near, far) = clay.cut(log, axis, 0.25)
+  pair = clay.join([log, log], axis)
+  for piece in [near, far, pair] {
+    expect (clay.shape(piece).outline == :log) == (axis == :length)
+  }
+
+  expect clay.shape(near).volume().is_near(30_000.0, 1e-6)
+  expect clay.shape(pair).volume().is_near(240_000.0, 1e-6)
+}

@@ -33,5 +33,3 @@ pub fn Axis.right_and_up(self) -> (Axis, Axis) {
     :length => (:width, :height)
   }
 }
-
-pub fn volume(size: Vector) -> F64 { size.x * size.y * size.z }
