@@ -88,18 +88,17 @@ pub fn Clay.join(edit self, pieces: [FormId], axis: Axis) -> FormId {
   @add(Shape { ..first, size: axis.replaced(first.size, total_depth) }, :joined(axis, placed))
 }
 
-// Cuts off the first `fraction` of the axis. Returns that part and the rest.
-pub fn Clay.cut(edit self, piece: FormId, axis: Axis, fraction: F64) -> (FormId, FormId) {
-  form = if axis == :length { piece } else { @as_block(piece) }
-  knife = 2.0 * fraction - 1.0
-  near = @portion(form, axis, Span { low: -1.0, high: knife })
-  far = @portion(form, axis, Span { low: knife, high: 1.0 })
-  (near, far)
+// The piece as the knife meets it. A log is cut in the round only if that shortens it.
+pub fn Clay.ready_to_cut(edit self, piece: FormId, axis: Axis) -> FormId {
+  if axis == :length { piece } else { @as_block(piece) }
 }
 
-fn Clay.portion(edit self, form: FormId, axis: Axis, span: Span) -> FormId {
+// The part between two cuts, whose places are fractions of the axis.
+pub fn Clay.portion(edit self, piece: FormId, axis: Axis, from: F64, to: F64) -> FormId {
+  form = @ready_to_cut(piece, axis)
   whole = @shape(form)
-  size = axis.replaced(whole.size, axis.of(whole.size) * span.half_extent())
+  size = axis.replaced(whole.size, axis.of(whole.size) * (to - from))
+  span = Span { low: 2.0 * from - 1.0, high: 2.0 * to - 1.0 }
   @add(Shape { ..whole, size }, :cut_from(form, axis, span))
 }
 

@@ -10,6 +10,11 @@ fn Clay.two_layers(edit self) -> FormId {
   @join([bottom, top], :height)
 }
 
+fn Clay.cut(edit self, piece: FormId, axis: Axis, knife: F64) -> (FormId, FormId) {
+  near = @portion(piece, axis, 0.0, knife)
+  (near, @portion(piece, axis, knife, 1.0))
+}
+
 test "a stack lists its parts from the bottom" {
   var clay = Clay.new()
   stack = clay.two_layers()

@@ -24,6 +24,9 @@ pub fn Weights.grams(self, color: ColorId) -> Size {
   if color < @by_color.size { @by_color[color] } else { 0 }
 }
 
+// No color from this one on has any weight.
+pub fn Weights.color_count(self) -> Size { @by_color.size }
+
 pub fn Weights.total(self) -> Int { @by_color.sum() }
 
 pub fn Weights.plus(self, other: Weights) -> Weights {
