@@ -33,3 +33,17 @@ pub fn Axis.right_and_up(self) -> (Axis, Axis) {
     :length => (:width, :height)
   }
 }
+
+// A distance to a tenth of a millimeter, or to two significant digits if it's below 1.
+pub fn millimeters_text(distance: F64) -> Text {
+  places = if 0.0 < distance < 1.0 { 1.0 - distance.log10().floor() } else { 1.0 }
+  distance.round_to(places.to_int_clamped(1, 15)).without_exponent()
+}
+
+test millimeters_text {
+  120.0   => "120"
+  33.3333 => "33.3"
+  0.15625 => "0.16"
+  0.00123 => "0.0012"
+  0.0     => "0"
+}

@@ -1,0 +1,51 @@
+// What a potter can ask for.
+import ./clay { Quarters, Spread }
+import ./space { Axis, Vector }
+import ./weights { ColorId }
+
+// A step uses up its inputs, and puts its outputs on the bench.
+pub data Step { line: Int, text: Text, inputs: List<Text>, outputs: List<Text>, action: Action }
+  where action.fits(inputs.size, outputs.size)
+
+pub type Action =
+  | slab(color: ColorId, size: Vector, grams: Size)
+  | join(Axis)
+  | cut(Axis, knives: List<Position>)
+  | work(Work)
+
+// Whether the action can turn this many pieces into that many.
+pub fn Action.fits(self, inputs: Size, outputs: Size) -> Bool {
+  match self {
+    :slab(_, _, _) => inputs == 0 and outputs == 1
+    :join(_) => inputs >= 2 and outputs == 1
+    :cut(_, knives) => inputs == 1 and outputs == knives.size + 1
+    :work(_) => inputs == 1 and outputs == 1
+  }
+}
+
+// The ways to change one piece.
+pub type Work =
+  | flatten(height: F64, Spread)
+  | stretch(length: F64)
+  | roll_up
+  | twist(degrees: F64)
+  | turn(Axis, Quarters)
+  | square
+  | round
+
+// A place along an axis, measured from the left, the bottom or the front.
+pub type Position = millimeters(F64) | percent(F64)
+
+pub fn Position.fraction_of(self, extent: F64) -> F64 {
+  match self {
+    :millimeters(distance) => distance / extent
+    :percent(percent) => percent / 100.0
+  }
+}
+
+// Within these sizes, from a micron to 100 meters, the arithmetic of tracing keeps its precision.
+pub fn is_workable(millimeters: F64) -> Bool { 0.001 <= millimeters <= 100_000.0 }
+pub const workable_sizes = "from 0.001 to 100000 mm"
+
+// Something that's wrong with a line of the recipe.
+pub data Mistake { line: Int, message: Text }

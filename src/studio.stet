@@ -1,0 +1,182 @@
+// Carries out a recipe's steps.
+import ./bench { Bench, NameError, Piece }
+import ./clay { Clay, FormId }
+import ./scales
+import ./space { Axis, millimeters_text }
+import ./steps { Mistake, Position, Step, Work, is_workable, workable_sizes }
+import ./weights { ColorId, Weights }
+
+pub type Studio { pub readonly clay: Clay, pub readonly bench: Bench }
+
+pub fn Studio.new() -> Studio {
+  claim result.bench.pieces.is_empty()
+
+  Studio { clay: Clay.new(), bench: Bench.new() }
+}
+
+// The grams of a color that a step brings in from outside.
+pub spec fn new_grams(step: Step, color: ColorId) -> Int {
+  if step.action is :slab(slab_color, _, grams) and slab_color == color { grams } else { 0 }
+}
+
+spec fn grams_in(pieces: [Piece], color: ColorId) -> Int {
+  pieces.sum(piece => piece.weights.grams(color))
+}
+
+// Returns the pieces that the step made, one for each of its outputs.
+pub fn Studio.perform(edit self, step: Step) -> List<Piece> {
+  // Only a slab changes how much of a color is on the bench.
+  claim if succeeds {
+    every color: ColorId {
+      @bench.grams(color) == (old @bench).grams(color) + new_grams(step, color)
+    }
+  }
+
+  // A step uses only pieces that are on the bench, and each of them once.
+  claim if succeeds {
+    every name in step.inputs {
+      (old @bench).pieces.has(name) and step.inputs.count(other => other == name) == 1
+    }
+  }
+
+  // What it used is gone, and what it didn't use is still there.
+  claim if succeeds {
+    every name: Text {
+      @bench.pieces.has(name)
+        == (step.outputs.has(name) or ((old @bench).pieces.has(name) and not step.inputs.has(name)))
+    }
+  }
+
+  used = pick_up_all(edit @bench, step.inputs, step.line) catch e {
+    fail name_mistake(step.line, e)
+  }
+
+  made = make(edit @clay, step, used)
+  put_down_all(edit @bench, step.outputs, made) catch e { fail name_mistake(step.line, e) }
+  made
+}
+
+fn pick_up_all(edit bench: Bench, names: [Text], line: Int) -> List<Piece> {
+  claim if succeeds { result.size == names.size }
+  claim if succeeds {
+    every color: ColorId {
+      bench.grams(color) + grams_in(result, color) == (old bench).grams(color)
+    }
+  }
+
+  claim if succeeds {
+    every name: Text {
+      bench.pieces.has(name) == ((old bench).pieces.has(name) and not names.has(name))
+    }
+  }
+
+  claim if succeeds {
+    every name: Text {
+      names.count(other => other == name) <= if (old bench).pieces.has(name) { 1 } else { 0 }
+    }
+  }
+
+  var pieces = List<Piece>()
+  for name in names { pieces.push(bench.pick_up(name, line)) }
+  pieces
+}
+
+fn put_down_all(edit bench: Bench, names: [Text], pieces: [Piece]) {
+  require names.size == pieces.size
+  claim if succeeds {
+    every color: ColorId {
+      bench.grams(color) == (old bench).grams(color) + grams_in(pieces, color)
+    }
+  }
+
+  claim if succeeds {
+    every name: Text {
+      bench.pieces.has(name) == ((old bench).pieces.has(name) or names.has(name))
+    }
+  }
+
+  for at, name in names { bench.put_down(name, pieces[at]) }
+}
+
+fn name_mistake(line: Int, error: NameError) -> Mistake {
+  message = match error {
+    :unknown(name) => "there's no piece named {name}"
+    :used_up(name, earlier) => "{name} was used up on line {earlier}"
+    :taken(name) => "there's already a piece named {name}"
+  }
+
+  Mistake { line, message }
+}
+
+fn make(edit clay: Clay, step: Step, used: [Piece]) -> List<Piece> {
+  require used.size == step.inputs.size
+  claim if succeeds {
+    every color: ColorId {
+      grams_in(result, color) == grams_in(used, color) + new_grams(step, color)
+    }
+  }
+
+  made: List<Piece> = match step.action {
+    :slab(color, size, grams) => [
+      Piece { form: clay.slab(color, size), weights: Weights.of(color, grams) },
+    ]
+    :join(axis) => [
+      Piece { form: clay.join(used.map(piece => piece.form), axis), weights: combined(used) },
+    ]
+    :cut(axis, knives) => {
+      parts = cut(edit clay, used[0].form, axis, knives, step.line)
+      scales.weigh_parts(clay, used[0].weights, parts)
+    }
+    :work(how) => [Piece { form: work(edit clay, used[0].form, how), weights: used[0].weights }]
+  }
+
+  for piece in made { check_size(clay, piece.form, step.line) }
+  made
+}
+
+fn combined(pieces: [Piece]) -> Weights {
+  claim every color: ColorId { result.grams(color) == grams_in(pieces, color) }
+
+  var total = Weights.none()
+  for piece in pieces { total = total.plus(piece.weights) }
+  total
+}
+
+fn cut(edit clay: Clay, piece: FormId, axis: Axis, knives: [Position], line: Int) -> List<FormId> {
+  form = clay.ready_to_cut(piece, axis)
+  extent = axis.of(clay.size(form))
+  ends = knives.map(knife => knife.fraction_of(extent)) + [1.0]
+  var parts = List<FormId>(), start = 0.0
+  for end in ends {
+    if not is_workable((end - start) * extent) {
+      message =
+        "the cuts have to be in order, and inside the {axis.name} of {millimeters_text(extent)} mm"
+      fail Mistake { line, message }
+    }
+
+    parts.push(clay.portion(form, axis, start, end))
+    start = end
+  }
+
+  parts
+}
+
+fn work(edit clay: Clay, piece: FormId, how: Work) -> FormId {
+  match how {
+    :flatten(height, spread) => clay.flatten(piece, height, spread)
+    :stretch(length) => clay.stretch(piece, length)
+    :roll_up => clay.roll_up(piece)
+    :twist(degrees) => clay.twist(piece, degrees)
+    :turn(axis, quarters) => clay.turn(piece, axis, quarters)
+    :square => clay.square(piece)
+    :round => clay.round(piece)
+  }
+}
+
+fn check_size(clay: Clay, form: FormId, line: Int) {
+  for axis in Axis.all {
+    if not is_workable(axis.of(clay.size(form))) {
+      fail Mistake { line, message: "the piece's {axis.name} would no longer be {workable_sizes}" }
+    }
+  }
+}
