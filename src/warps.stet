@@ -85,7 +85,8 @@ fn unroll(point: Vector, radius: F64) -> Vector {
   vec3(2.0 * along - 1.0, 1.0 - 2.0 * depth, point.z)
 }
 
-// The area, over pi, that's swept by a line from the core to a spiral that stops growing at the rim.
+// The area, over pi, that's swept by a line from the core to a spiral that stops growing at the
+// rim.
 fn swept_area(turns: F64, radius: F64) -> F64 {
   growing = turns.clamp(0.0, radius)
   growing * growing * growing / 3.0 + radius * radius * max(turns - radius, 0.0)

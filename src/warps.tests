@@ -23,7 +23,9 @@ test "every part of a block gets its fair share of the log" {
     counts[4 * row + column] += 1
   }
 
-  for count in counts { expect (16.0 * F64(count) / F64(disc.size)).is_near(1.0, 0.03) }
+  for count in counts {
+    expect (16.0 * F64(count) / F64(disc.size)).is_near(1.0, 0.03)
+  }
 }
 
 test "a roll's core and rim trace to somewhere in the sheet" {

@@ -27,8 +27,6 @@ pub fn Weights.grams(self, color: ColorId) -> Size {
 // No color from this one on has any weight.
 pub fn Weights.color_count(self) -> Size { @by_color.size }
 
-pub fn Weights.total(self) -> Int { @by_color.sum() }
-
 pub fn Weights.plus(self, other: Weights) -> Weights {
   claim every color: ColorId { result.grams(color) == @grams(color) + other.grams(color) }
 

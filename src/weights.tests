@@ -1,7 +1,7 @@
 test "joining adds up each color by itself" {
   joined = Weights.of(2, 30).plus(Weights.of(0, 5)).plus(Weights.of(2, 1))
   expect joined.by_color == [5, 0, 31]
-  expect joined.total() == 36 and joined.grams(7) == 0
+  expect joined.grams(2) == 31 and joined.grams(7) == 0
 }
 
 test "each color is cut by its own ratio, and an odd gram goes to the near side" {
