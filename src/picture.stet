@@ -1,0 +1,94 @@
+// A grid of pixels, and how to fill one.
+import colors { Color }
+import splitmix
+import vectors { Vec2, Vec3, vec2, vec3 }
+
+// Red, green and blue in linear light, so that fine layers average as they do to the eye.
+pub type Light = Vec3<F64>
+
+pub fn light_of(color: Color) -> Light {
+  channels = vec3(F64(color.red()), F64(color.green()), F64(color.blue()))
+  channels.map(channel => colors.srgb_to_linear(channel / 255.0))
+}
+
+// What shows where there's no clay.
+pub const backdrop: Color = colors.rgb(0x9f, 0xab, 0xa8)
+
+// The pixels on a picture's longer side.
+pub type Resolution = Int where 1 <= it <= 4096
+
+// The bytes are red, green and blue for each pixel, row by row from the top.
+pub data Picture { width: Size, height: Size, rgb: List<u8> } where rgb.size == 3 * width * height
+
+// A rectangle of a scene, with y running upward.
+pub data Window { low: Vec2<F64>, high: Vec2<F64> }
+
+// The smallest window that holds all the points.
+pub fn Window.around(points: [Vec2<F64>]) -> Window {
+  require not points.is_empty()
+
+  var window = Window { low: points[0], high: points[0] }
+  for point in points {
+    window = Window { low: window.low.min(point), high: window.high.max(point) }
+  }
+
+  window
+}
+
+pub fn Window.size(self) -> Vec2<F64> { @high - @low }
+
+// A pixel takes a few samples, and many more if those differ.
+const first_samples = 8
+const all_samples = 32
+
+pub fn paint(
+  window: Window,
+  resolution: Resolution,
+  light_at: pure fn(Vec2<F64>) -> Light,
+) -> Picture {
+  size = window.size()
+  pixels_for = size.scale(F64(resolution) / max(size.x, size.y))
+  width = pixels_for.x.round().to_int_clamped(1, resolution)
+  height = pixels_for.y.round().to_int_clamped(1, resolution)
+  pixel_size = size.over(vec2(F64(width), F64(height)))
+
+  var rgb = List.filled(3 * width * height, u8(0))
+  rgb.parallel_chunks(3 * width, (start, edit bytes) => {
+    row = start / (3 * width)
+    for column in 0..width {
+      corner = vec2(F64(column), F64(height - 1 - row))
+      light = average(row * width + column, offset => {
+        light_at(window.low + (corner + offset).times(pixel_size))
+      })
+
+      for channel in 0..3 {
+        bytes[3 * column + channel] = to_byte(light.component(channel))
+      }
+    }
+  })
+
+  Picture { width, height, rgb }
+}
+
+// Each pixel's samples start somewhere else, which keeps regular layers from making a moiré.
+fn average(pixel: Size, light_at: fn(Vec2<F64>) -> Light) -> Light {
+  bits = splitmix.mix(u64(pixel) + 1)
+  start = vec2(F64(bits >> 32), F64(bits & 0xffff_ffff)).scale(1.0 / 4_294_967_296.0)
+  first = light_at(start)
+  var sum = first, is_plain = true
+  for index in 1..all_samples {
+    if index == first_samples and is_plain { return first }
+    travel = start + vec2(0.618_033_988_75, 0.414_213_562_37).scale(F64(index))
+    light = light_at(travel.map(coordinate => coordinate - coordinate.floor()))
+    is_plain = is_plain and light == first
+    sum += light
+  }
+
+  sum.scale(1.0 / F64(all_samples))
+}
+
+fn to_byte(light: F64) -> u8 {
+  u8((colors.linear_to_srgb(light) * 255.0).round().to_int_clamped(0, 255))
+}
+
+pub fn Picture.ppm(self) -> List<u8> { concat(["P6\n{@width} {@height}\n255\n", @rgb]) }
