@@ -17,6 +17,16 @@ pub type Clay { forms: List<Form> = [] }
 // A log is round, lies along the length, and has its diameter as its width and its height.
 pub type Outline = block | log
 
+// A point on the surface is inside, even if rounding has moved it a little.
+pub fn Outline.contains(self, point: Vector) -> Bool {
+  reach = match self {
+    :block => point.max_abs_component()
+    :log => max(point.xy().length(), point.z.abs())
+  }
+
+  reach <= 1.0 + 1e-12
+}
+
 // Sizes are in millimeters.
 pub data Shape { outline: Outline, size: Vector }
 

@@ -1,24 +1,43 @@
-// clay RECIPE
+// clay RECIPE [--out FOLDER]
 //
-// Follows a recipe for colored clay, and prints each piece's size and weight.
+// Follows a recipe for colored clay, prints each piece's size and weight, and saves the pictures.
 import cli
 import io
 import system
+import ./gallery
+import ./picture { Resolution }
 import ./recipe
 import ./report
-import ./session
+import ./session { Session }
 import ./steps { Mistake }
 
 // Follows colored clay through a recipe's steps, and shows the pattern on any slice.
-data Options { recipe: cli.File }
+data Options {
+  recipe: cli.File,
+  out: cli.File?,          // save the pictures in this folder
+  size: Resolution = 600,  // pixels on a picture's longer side
+}
 
-Options is cli.Cli { recipe as "RECIPE" }
+Options is cli.Cli { recipe as "RECIPE", out as "-o --out FOLDER" }
 
 type Failure = in_recipe(Mistake) | read_failed(io.Error) | write_failed(io.Error)
+
+fn save_pictures(followed: Session, folder: Path, options: Options) {
+  io.make_folders(folder)
+  gallery.each_file(
+    followed,
+    options.size,
+    (name, bytes) => io.save("{folder}/{name}", bytes, durable: false),
+  )
+}
 
 fn run(options: Options) {
   text = io.read_text(options.recipe.path()) catch e { fail Failure.read_failed(e) }
   followed = session.follow(recipe.parse(text)) catch e { fail Failure.in_recipe(e) }
+  if options.out is some(folder) {
+    save_pictures(followed, folder.path(), options) catch e { fail Failure.write_failed(e) }
+  }
+
   io.with_stdout(print => print(report.text(followed))) catch e { fail Failure.write_failed(e) }
 }
 

@@ -1,5 +1,5 @@
 // These tests run the real main on a simulated machine.
-import server/scenarios { CommandResult, run_command }
+import server/scenarios { CommandResult, read_file_bytes, run_command, write_file }
 
 // Runs a test's commands on a machine that has this recipe in the file "in".
 fn with_recipe(text: Str, scene: fn()) {
@@ -37,6 +37,38 @@ test "the report has each step's sizes and weights" with scenarios {
 
       """
     expect run_command("in") == CommandResult { stdout: expected }
+  })
+}
+
+test "a slice shows its piece as it was on that line" with scenarios {
+  with_recipe(cane.replace("roll cane", "slice cane by width at 10\nroll cane"), () => {
+    expect run_command("in --out o --size 50").stdout
+      .contains("\nSlice 1: cane by width at 10 mm\n")
+    blue = [[u8(0), 0, 255]; 150].flat_map(pixel => copy pixel[..])
+    expect read_file_bytes("o/slice-01.ppm")
+      == concat(["P6\n50 8\n255\n", blue, List.filled(750, u8(255))])
+  })
+}
+
+test "a used-up piece can't be sliced, and a slice can't miss its piece" with scenarios {
+  (line, message) = each(
+    ("slice cane", "cane was used up on line 7"),
+    ("slice front at 26", "the slice has to be inside the length of 25 mm"),
+    ("slice front at -1%", "the slice has to be inside the length of 25 mm"),
+  )
+
+  with_recipe("{cane}\nslice back at 25\n{line}", () => {
+    expect run_command("in --out o")
+      == CommandResult { exit_code: 1, stderr: "clay: line 9: {message}\n" }
+    expect read_file_bytes("o/slice-01.ppm") is none
+  })
+}
+
+test "pictures that can't be saved" with scenarios {
+  with_recipe(cane, () => {
+    write_file("o", "a file")
+    result = run_command("in --out o")
+    expect result.exit_code == 3 and result.stderr.starts_with("clay: the output is incomplete: ")
   })
 }
 

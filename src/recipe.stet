@@ -1,15 +1,15 @@
-// Reads a recipe, which has a color or a step on each line. README.md describes the lines.
+// Reads a recipe, which has a color, a step or a slice on each line. README.md describes the lines.
 import colors { Color }
 import vectors { vec3 }
 import ./clay { Quarters, Spread }
 import ./scales
 import ./space { Axis }
-import ./steps { Action, Position, Step, Work }
+import ./steps { Action, Instruction, Position, Slice, Step, Work }
 import ./weights { ColorId }
 import ./words { Words }
 
 pub data ClayColor { name: Text, shade: Color }
-pub data Recipe { palette: List<ClayColor> = [], steps: List<Step> = [] }
+pub data Recipe { palette: List<ClayColor> = [], instructions: List<Instruction> = [] }
 
 type Verb =
   | color
@@ -26,6 +26,7 @@ type Verb =
   | flip
   | square
   | round
+  | slice
 
 const max_twist_degrees = 360_000.0
 
@@ -45,11 +46,11 @@ fn Recipe.add_line(edit self, edit words: Words) {
   verbs = Verb.all.map(verb => verb.name).join(", ")
   match words.next("one of {verbs}", word => Verb.from_name(word)) {
     :color => @palette.push(read_color(edit words, @palette))
-    :slab => @steps.push(read_slab(edit words, @palette))
-    :stack => @steps.push(read_join(edit words, _ => Axis.height))
-    :join => @steps.push(read_join(edit words, (edit rest) => rest.axis_after("by", :width)))
-    :cut => @steps.push(read_cut(edit words))
-    :halve => @steps.push(read_halve(edit words))
+    :slab => @add_step(read_slab(edit words, @palette))
+    :stack => @add_step(read_join(edit words, _ => Axis.height))
+    :join => @add_step(read_join(edit words, (edit rest) => rest.axis_after("by", :width)))
+    :cut => @add_step(read_cut(edit words))
+    :halve => @add_step(read_halve(edit words))
     :flatten => @add_work(edit words, read_flatten)
     :stretch => @add_work(edit words, read_stretch)
     :roll => @add_work(edit words, _ => Work.roll_up)
@@ -58,6 +59,21 @@ fn Recipe.add_line(edit self, edit words: Words) {
     :flip => @add_work(edit words, _ => Work.turn(:length, 2))
     :square => @add_work(edit words, _ => Work.square)
     :round => @add_work(edit words, _ => Work.round)
+    :slice => @add_slices(edit words)
+  }
+}
+
+fn Recipe.add_step(edit self, take step: Step) { @instructions.push(:step(step)) }
+
+// There's a slice for each position on the line.
+fn Recipe.add_slices(edit self, edit words: Words) {
+  piece = words.name()
+  axis = words.axis_after("by", :length)
+  positions: List<Position> = if words.accept("at") { words.positions() } else { [:percent(50.0)] }
+  tilt = if words.accept("tilt") { words.degrees(90.0) } else { 0.0 }
+  swing = if words.accept("swing") { words.degrees(90.0) } else { 0.0 }
+  for at in positions {
+    @instructions.push(:slice(Slice { line: words.line, piece, axis, at, tilt, swing }))
   }
 }
 
@@ -137,7 +153,7 @@ fn even_knives(parts: Size) -> List<Position> {
 fn Recipe.add_work<E>(edit self, edit words: Words, read_work: fn(edit Words) -> Work fails E) {
   name = words.name()
   work = read_work(edit words)
-  @steps.push(step(words, [name], [name], :work(work)))
+  @add_step(step(words, [name], [name], :work(work)))
 }
 
 fn read_flatten(edit words: Words) -> Work {

@@ -2,7 +2,8 @@ import ./steps { Mistake }
 
 // The names that a line uses and makes, and what it does.
 fn meaning(line: Str) -> (Text, Text, Action) {
-  step = parse("color white #fff\ncolor blue navy\n{line}").steps[0]
+  recipe = parse("color white #fff\ncolor blue navy\n{line}")
+  [:step(step)] = recipe.instructions else panic("that isn't one step")
   (step.inputs.join(" "), step.outputs.join(" "), step.action)
 }
 
@@ -33,7 +34,16 @@ test "each kind of step is read" {
 test "comments, blank lines and spacing are ignored, and lines are still counted" {
   recipe = parse("\u{feff}# a cane\r\ncolor grès #a05030 # red\r\n\r\n  roll\ta   #tightly\r\n")
   expect recipe.palette == [ClayColor { name: "grès", shade: colors.rgb(0xa0, 0x50, 0x30) }]
-  expect recipe.steps.map(step => (step.line, step.text)) == [(4, "roll a")]
+  expect recipe.instructions is [:step(Step { line: 4, text: "roll a", .. })]
+}
+
+test "a slice is through the middle of the length, unless it says otherwise" {
+  middle = Slice { line: 1, piece: "a", axis: :length, at: :percent(50.0), tilt: 0.0, swing: 0.0 }
+  expect parse("slice a").instructions == [:slice(middle)]
+
+  slanted = Slice { ..middle, axis: :height, tilt: 20.0, swing: -5.0 }
+  expect parse("slice a by height at 50% 3 tilt 20 swing -5").instructions
+    == [:slice(slanted), :slice(Slice { ..slanted, at: :millimeters(3.0) })]
 }
 
 fn complaint(line: Str) -> Text {
@@ -56,6 +66,7 @@ test complaint {
   "cut a into b c at 1e999"    => `2: expected a position such as 12 or 25%, but found "1e999"`
   "flatten a to 2 keeping all" => `2: expected width or length, but found "all"`
   "twist a 1e9"                => `2: expected an angle from -360000 to 360000 degrees, but found "1e9"`
+  "slice a tilt 91"            => `2: expected an angle from -90 to 90 degrees, but found "91"`
   "turn a 45"                  => `2: expected a multiple of 90 degrees, but found "45"`
   "roll a\u{1b}"               => "2: there's a character that can't be printed"
 }

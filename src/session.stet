@@ -1,27 +1,47 @@
 // Follows a whole recipe, and keeps what each line made.
 import ./bench { Piece }
+import ./clay { FormId }
 import ./recipe { ClayColor, Recipe }
-import ./steps { Step }
+import ./slices { Plane }
+import ./steps { Instruction, Step }
 import ./studio { Studio, new_grams }
 import ./weights { ColorId }
 
 // There's a piece for each of the step's outputs.
 pub data Outcome { step: Step, pieces: List<Piece> }
 
-pub data Session { palette: List<ClayColor>, studio: Studio, outcomes: List<Outcome> }
+// A slice of a piece as it was on the slice's line.
+pub data Look { name: Text, form: FormId, plane: Plane }
+
+pub data Session {
+  palette: List<ClayColor>,
+  studio: Studio,
+  outcomes: List<Outcome>,
+  looks: List<Look>,
+}
+
+spec fn slab_grams(instruction: Instruction, color: ColorId) -> Int {
+  if instruction is :step(step) { new_grams(step, color) } else { 0 }
+}
 
 pub fn follow(recipe: Recipe) -> Session {
   // What's left at the end weighs, color by color, just what the slabs did.
   claim if succeeds {
     every color: ColorId {
-      result.studio.bench.grams(color) == recipe.steps.sum(step => new_grams(step, color))
+      result.studio.bench.grams(color) == recipe.instructions.sum(each => slab_grams(each, color))
     }
   }
 
-  var studio = Studio.new(), outcomes = List<Outcome>()
-  for step in recipe.steps {
-    outcomes.push(Outcome { step, pieces: studio.perform(step) })
+  var studio = Studio.new(), outcomes = List<Outcome>(), looks = List<Look>()
+  for instruction in recipe.instructions {
+    match instruction {
+      :step(step) => outcomes.push(Outcome { step, pieces: studio.perform(step) })
+      :slice(slice) => {
+        (form, plane) = studio.locate(slice)
+        looks.push(Look { name: slice.piece, form, plane })
+      }
+    }
   }
 
-  Session { palette: recipe.palette, studio, outcomes }
+  Session { palette: recipe.palette, studio, outcomes, looks }
 }

@@ -47,3 +47,11 @@ test millimeters_text {
   0.00123 => "0.0012"
   0.0     => "0"
 }
+
+// The corners of a box whose middle is at the origin.
+pub fn corners(size: Vector) -> List<Vector> {
+  List.filled_by(
+    8,
+    i => (vec3(F64(i % 2), F64(i / 2 % 2), F64(i / 4)) - vec3(0.5, 0.5, 0.5)).times(size),
+  )
+}

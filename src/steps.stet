@@ -3,6 +3,11 @@ import ./clay { Quarters, Spread }
 import ./space { Axis, Vector }
 import ./weights { ColorId }
 
+pub type Instruction = step(Step) | slice(Slice)
+
+// A slice only looks at its piece. The angles are in degrees.
+pub data Slice { line: Int, piece: Text, axis: Axis, at: Position, tilt: F64, swing: F64 }
+
 // A step uses up its inputs, and puts its outputs on the bench.
 pub data Step { line: Int, text: Text, inputs: List<Text>, outputs: List<Text>, action: Action }
   where action.fits(inputs.size, outputs.size)

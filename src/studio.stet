@@ -2,8 +2,9 @@
 import ./bench { Bench, NameError, Piece }
 import ./clay { Clay, FormId }
 import ./scales
+import ./slices { Plane }
 import ./space { Axis, millimeters_text }
-import ./steps { Mistake, Position, Step, Work, is_workable, workable_sizes }
+import ./steps { Mistake, Position, Slice, Step, Work, is_workable, workable_sizes }
 import ./weights { ColorId, Weights }
 
 pub type Studio { pub readonly clay: Clay, pub readonly bench: Bench }
@@ -54,6 +55,32 @@ pub fn Studio.perform(edit self, step: Step) -> List<Piece> {
   made = make(edit @clay, step, used)
   put_down_all(edit @bench, step.outputs, made) catch e { fail name_mistake(step.line, e) }
   made
+}
+
+// Finds the piece that a slice names, and the plane through it.
+pub fn Studio.locate(self, slice: Slice) -> (FormId, Plane) {
+  claim if succeeds {
+    @bench.pieces.has(slice.piece) and result.0 == @bench.pieces[slice.piece].form
+  }
+
+  piece = @bench.look_at(slice.piece) catch e { fail name_mistake(slice.line, e) }
+  extent = slice.axis.of(@clay.size(piece.form))
+  fraction = slice.at.fraction_of(extent)
+
+  // Rounding can leave a piece a hair short of the size that the potter knows it has.
+  if not 0.0 <= fraction <= 1.0 + 1e-9 {
+    message = "the slice has to be inside the {slice.axis.name} of {millimeters_text(extent)} mm"
+    fail Mistake { line: slice.line, message }
+  }
+
+  plane = Plane {
+    axis: slice.axis,
+    fraction: min(fraction, 1.0),
+    tilt: slice.tilt,
+    swing: slice.swing,
+  }
+
+  (piece.form, plane)
 }
 
 fn pick_up_all(edit bench: Bench, names: [Text], line: Int) -> List<Piece> {
