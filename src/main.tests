@@ -50,6 +50,17 @@ test "a slice shows its piece as it was on that line" with scenarios {
   })
 }
 
+test "there's a picture after each step" with scenarios {
+  with_recipe(cane, () => {
+    expect run_command("in --out o --size 12").exit_code == 0
+    for number in 1..=5 {
+      expect read_file_bytes("o/step-0{number}.ppm") is some(ppm) and ppm.starts_with("P6\n12 ")
+    }
+
+    expect read_file_bytes("o/step-06.ppm") is none
+  })
+}
+
 test "a used-up piece can't be sliced, and a slice can't miss its piece" with scenarios {
   (line, message) = each(
     ("slice cane", "cane was used up on line 7"),
