@@ -1,27 +1,71 @@
-// Names and draws the pictures of a session.
+// Names, draws and captions the pictures of a session.
+import ./card { Card }
 import ./picture { Light, Resolution }
+import ./report
 import ./session { Session }
 import ./slices
 import ./space { Axis }
 import ./views
 
+// An SVG has captions, and a PPM has just the pixels.
+pub type Format = svg | ppm
+
 // Passes each picture's file name and bytes to `save`.
-pub fn each_file<E>(session: Session, resolution: Resolution, save: fn(Str, [u8]) fails E) {
-  shades = session.palette.map(color => picture.light_of(color.shade))
-  for index, outcome in session.outcomes {
-    forms = outcome.pieces.map(piece => piece.form)
-    axis = if outcome.step.action is :cut(along, _) { along } else { Axis.width }
-    drawn = views.draw(session.studio.clay, forms, axis, shades, resolution)
-    save(file_name("step", index, session.outcomes.size), drawn.ppm())
+pub fn each_file<E>(
+  session: Session,
+  format: Format,
+  resolution: Resolution,
+  save: fn(Str, [u8]) fails E,
+) {
+  for index in 0..session.outcomes.size {
+    card = step_card(session, index, resolution)
+    save(file_name("step", index, session.outcomes.size, format), encode(card, format))
   }
 
-  for index, look in session.looks {
-    drawn = slices.draw(session.studio.clay, look.form, look.plane, shades, resolution)
-    save(file_name("slice", index, session.looks.size), drawn.ppm())
+  for index in 0..session.looks.size {
+    card = slice_card(session, index, resolution)
+    save(file_name("slice", index, session.looks.size, format), encode(card, format))
+  }
+}
+
+fn step_card(session: Session, index: Size, resolution: Resolution) -> Card {
+  outcome = session.outcomes[index]
+  forms = outcome.pieces.map(piece => piece.form)
+  axis = if outcome.step.action is :cut(along, _) { along } else { Axis.width }
+  Card {
+    title: report.step_title(session, index),
+    notes: report.pieces_made(session, index),
+    picture: views.draw(session.studio.clay, forms, axis, shades(session), resolution),
+  }
+}
+
+fn slice_card(session: Session, index: Size, resolution: Resolution) -> Card {
+  look = session.looks[index]
+  Card {
+    title: report.slice_title(session, index),
+    notes: [],
+    picture: slices.draw(session.studio.clay, look.form, look.plane, shades(session), resolution),
+    millimeters_wide: look.plane.window(session.studio.clay.size(look.form)).size().x,
+  }
+}
+
+fn shades(session: Session) -> List<Light> {
+  session.palette.map(color => picture.light_of(color.shade))
+}
+
+fn encode(card: Card, format: Format) -> List<u8> {
+  match format {
+    :svg => card.svg().into_bytes()
+    :ppm => card.picture.ppm()
   }
 }
 
 // The numbers have one width, so that the files sort in order.
-fn file_name(kind: Str, index: Size, count: Size) -> Text {
-  "{kind}-{(index + 1).zero_pad(max("{count}".size, 2))}.ppm"
+fn file_name(kind: Str, index: Size, count: Size, format: Format) -> Text {
+  "{kind}-{(index + 1).zero_pad(max("{count}".size, 2))}.{format.name}"
+}
+
+test file_name {
+  "step", 0, 9, :svg    => "step-01.svg"
+  "slice", 8, 100, :ppm => "slice-009.ppm"
 }

@@ -4,7 +4,7 @@
 import cli
 import io
 import system
-import ./gallery
+import ./gallery { Format }
 import ./picture { Resolution }
 import ./recipe
 import ./report
@@ -15,10 +15,13 @@ import ./steps { Mistake }
 data Options {
   recipe: cli.File,
   out: cli.File?,          // save the pictures in this folder
+  format: Format = :svg,   // an SVG has captions, and a PPM has just the pixels
   size: Resolution = 600,  // pixels on a picture's longer side
 }
 
-Options is cli.Cli { recipe as "RECIPE", out as "-o --out FOLDER" }
+Options is cli.Cli {
+  recipe as "RECIPE", out as "-o --out FOLDER", format as "--format"
+}
 
 type Failure = in_recipe(Mistake) | read_failed(io.Error) | write_failed(io.Error)
 
@@ -26,6 +29,7 @@ fn save_pictures(followed: Session, folder: Path, options: Options) {
   io.make_folders(folder)
   gallery.each_file(
     followed,
+    options.format,
     options.size,
     (name, bytes) => io.save("{folder}/{name}", bytes, durable: false),
   )

@@ -1,5 +1,5 @@
 // These tests run the real main on a simulated machine.
-import server/scenarios { CommandResult, read_file_bytes, run_command, write_file }
+import server/scenarios { CommandResult, read_file, read_file_bytes, run_command, write_file }
 
 // Runs a test's commands on a machine that has this recipe in the file "in".
 fn with_recipe(text: Str, scene: fn()) {
@@ -42,8 +42,8 @@ test "the report has each step's sizes and weights" with scenarios {
 
 test "a slice shows its piece as it was on that line" with scenarios {
   with_recipe(cane.replace("roll cane", "slice cane by width at 10\nroll cane"), () => {
-    expect run_command("in --out o --size 50").stdout
-      .contains("\nSlice 1: cane by width at 10 mm\n")
+    expect run_command("in --out o --format ppm --size 50").stdout
+      .contains("\nSlice 1: cane after step 3, by width at 10 mm\n")
     blue = [[u8(0), 0, 255]; 150].flat_map(pixel => copy pixel[..])
     expect read_file_bytes("o/slice-01.ppm")
       == concat(["P6\n50 8\n255\n", blue, List.filled(750, u8(255))])
@@ -52,12 +52,23 @@ test "a slice shows its piece as it was on that line" with scenarios {
 
 test "there's a picture after each step" with scenarios {
   with_recipe(cane, () => {
-    expect run_command("in --out o --size 12").exit_code == 0
+    expect run_command("in --out o --format ppm --size 12").exit_code == 0
     for number in 1..=5 {
       expect read_file_bytes("o/step-0{number}.ppm") is some(ppm) and ppm.starts_with("P6\n12 ")
     }
 
     expect read_file_bytes("o/step-06.ppm") is none
+  })
+}
+
+test "pictures are captioned SVGs unless another format is chosen" with scenarios {
+  with_recipe("{cane}\nslice back at 20% tilt 30", () => {
+    expect run_command("in -o o --size 12").exit_code == 0
+    step = read_file("o/step-05.svg") else panic("it's missing")
+    expect step.contains(">Step 5: halve cane into front back<")
+    expect step.contains(">back: log 31.9 mm across and 25 long, 24 g white + 14 g blue<")
+    slice = read_file("o/slice-01.svg") else panic("it's missing")
+    expect slice.contains(">Slice 1: back after step 5, by length at 5 mm, tilt 30<")
   })
 }
 
@@ -71,7 +82,7 @@ test "a used-up piece can't be sliced, and a slice can't miss its piece" with sc
   with_recipe("{cane}\nslice back at 25\n{line}", () => {
     expect run_command("in --out o")
       == CommandResult { exit_code: 1, stderr: "clay: line 9: {message}\n" }
-    expect read_file_bytes("o/slice-01.ppm") is none
+    expect read_file("o/step-01.svg") is none and read_file("o/slice-01.svg") is none
   })
 }
 

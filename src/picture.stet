@@ -12,7 +12,7 @@ pub fn light_of(color: Color) -> Light {
 }
 
 // What shows where there's no clay.
-pub const backdrop: Color = colors.rgb(0x9f, 0xab, 0xa8)
+pub const backdrop: Color = colors.rgb(0x86, 0x96, 0x96)
 
 // The pixels on a picture's longer side.
 pub type Resolution = Int where 1 <= it <= 4096

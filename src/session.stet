@@ -11,7 +11,7 @@ import ./weights { ColorId }
 pub data Outcome { step: Step, pieces: List<Piece> }
 
 // A slice of a piece as it was on the slice's line.
-pub data Look { name: Text, form: FormId, plane: Plane }
+pub data Look { name: Text, form: FormId, plane: Plane, after_step: Size }
 
 pub data Session {
   palette: List<ClayColor>,
@@ -38,7 +38,7 @@ pub fn follow(recipe: Recipe) -> Session {
       :step(step) => outcomes.push(Outcome { step, pieces: studio.perform(step) })
       :slice(slice) => {
         (form, plane) = studio.locate(slice)
-        looks.push(Look { name: slice.piece, form, plane })
+        looks.push(Look { name: slice.piece, form, plane, after_step: outcomes.size })
       }
     }
   }

@@ -20,7 +20,7 @@ fn letters(drawn: Picture) -> Text {
     [255, 0, 0] => "r"
     [0, 255, 0] => "g"
     [0, 0, 255] => "b"
-    [0x9f, 0xab, 0xa8] => "."
+    [0x86, 0x96, 0x96] => "."
     else => "?"
   })
 

@@ -51,7 +51,7 @@ fn window_for(row: [Placed]) -> Window {
   Window.around(corners.map(corner => vec2(corner.dot(right), corner.dot(up))))
 }
 
-fn brightness(normal: Vector) -> F64 { min(0.42 + 0.7 * max(normal.dot(toward_lamp), 0.0), 1.0) }
+fn brightness(normal: Vector) -> F64 { min(0.52 + 0.58 * max(normal.dot(toward_lamp), 0.0), 1.0) }
 
 fn nearest_hit(row: [Placed], eye: Vector) -> (FormId, Hit)? {
   var nearest: (FormId, Hit)? = none
