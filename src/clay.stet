@@ -6,6 +6,7 @@
 // a piece's size and leave its points alone.
 import math { pi }
 import vectors { vec3 }
+import ./cells { Cell, Sheet }
 import ./space { Axis, Vector }
 import ./warps { Warp }
 import ./weights { ColorId }
@@ -200,6 +201,33 @@ pub fn Clay.trace(self, piece: FormId, start: Vector) -> Origin {
         point = axis.replaced(point, part.span.inward(axis.of(point)))
       }
       :cut_from(whole, axis, span) => {
+        form = whole
+        point = axis.replaced(point, span.outward(axis.of(point)))
+      }
+    }
+  }
+}
+
+// Runs the steps backward as `trace` does, and lists the sheets that the point lies in.
+pub fn Clay.sheets_at(self, piece: FormId, start: Vector) -> List<Sheet> {
+  var form = piece, point = start, cell = Cell.whole_piece(@size(piece)), sheets = List<Sheet>()
+  loop {
+    match @forms[form].source {
+      :lump(_) => return sheets + cell.sheets()
+      :resized(before) => form = before
+      :warped(before, warp) => {
+        sheets.append(cell.undo(warp, point))
+        form = before
+        point = warp.undo(point)
+      }
+      :joined(axis, parts) => {
+        part = part_at(parts, axis.of(point))
+        cell.remap(axis, position => part.span.inward(position))
+        form = part.form
+        point = axis.replaced(point, part.span.inward(axis.of(point)))
+      }
+      :cut_from(whole, axis, span) => {
+        cell.remap(axis, position => span.outward(position))
         form = whole
         point = axis.replaced(point, span.outward(axis.of(point)))
       }

@@ -127,3 +127,51 @@ test "logs stay round only when they're cut or joined end to end" {
   expect clay.shape(near).volume().is_near(30_000.0, 1e-6)
   expect clay.shape(pair).volume().is_near(240_000.0, 1e-6)
 }
+
+fn Clay.thinnest_sheet(self, piece: FormId, point: Vector) -> Sheet {
+  @sheets_at(piece, point).min_by(sheet => sheet.thickness) else panic("every point is in a slab")
+}
+
+test "a sheet thins as its piece is flattened, and turns with it" {
+  var clay = Clay.new()
+  stack = clay.two_layers()
+  flat = clay.flatten(stack, 2.0, :both_ways)
+  turned = clay.turn(flat, :length, 1)
+  sheet = clay.thinnest_sheet(turned, vec3(-0.9, 0.0, 0.0))
+  expect sheet.thickness.is_near(0.5, 1e-6) and is_near(sheet.normal.abs(), vec3(1.0, 0.0, 0.0))
+}
+
+test "a cut trims a sheet" {
+  var clay = Clay.new()
+  stack = clay.two_layers()
+  flipped = clay.turn(stack, :length, 2)
+  (near, _) = clay.cut(flipped, :height, 0.8)
+  expect clay.thinnest_sheet(near, vec3(0.0, 0.95, 0.0)).thickness.is_near(1.0, 1e-6)
+}
+
+test "a rolled sheet's thickness is the width of its band in the log" {
+  var clay = Clay.new()
+  base = clay.slab(white, vec3(900.0, 2.0, 50.0))
+  skin = clay.slab(blue, vec3(900.0, 1.0, 50.0))
+  stack = clay.join([base, skin], :height)
+  log = clay.roll_up(stack)
+  radius = clay.size(log).x / 2.0
+
+  // This crosses one whole turn of the sheet, in steps of a micron.
+  points = List.filled_by(3000, i => vec3(0.0, (12.0 + F64(i) / 1000.0) / radius, 0.0))
+  band = points.filter(point => clay.trace(log, point).color == blue)
+  sheet = clay.thinnest_sheet(log, band[band.size / 2])
+  expect sheet.thickness.is_near(F64(band.size) / 1000.0, 0.03)
+  expect is_near(sheet.normal, vec3(0.0, -1.0, 0.0))
+}
+
+test "a roll's rates are those of its tracing, away from its ends" {
+  point = vec3(0.3, 0.5, 0.1)
+  axis = each(Axis.all)
+  roll = Warp.rolled(40.3)
+  nudge = axis.direction().scale(1e-7)
+  measured = (roll.undo(point + nudge) - roll.undo(point)).scale(1e7)
+  rates = roll.rates(point, axis)
+  expect (rates - measured).abs().y <= 0.02 * measured.abs().y
+  expect (rates - measured).abs().x <= 0.02 * measured.abs().x
+}

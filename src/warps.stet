@@ -26,6 +26,13 @@ pub fn Warp.undo(self, point: Vector) -> Vector {
   }
 }
 
+// How fast each coordinate from before the warp changes as the point moves along `axis`.
+pub fn Warp.rates(self, point: Vector, axis: Axis) -> Vector {
+  if self is :rolled(radius) { return unrolling_rates(point, radius, axis.direction()) }
+  nudge = axis.direction().scale(1e-7)
+  (@undo(point + nudge) - @undo(point - nudge)).scale(1.0 / 2e-7)
+}
+
 // Shirley and Chiu's concentric map, which takes each square around the center to a circle.
 pub fn square_to_disc(point: Vector) -> Vector {
   if point.x == 0.0 and point.y == 0.0 { return point }
@@ -83,6 +90,19 @@ fn unroll(point: Vector, radius: F64) -> Vector {
   along = (swept_area(turns, radius) - swept_area(turns - 1.0, radius)) / (radius * radius)
   depth = (distance * distance - inner * inner) / (outer * outer - inner * inner)
   vec3(2.0 * along - 1.0, 1.0 - 2.0 * depth, point.z)
+}
+
+// Bending thins the outer side of a sheet and shortens its inner side. The feathered ends and the
+// core go further, and taper to nothing in every roll, so that's left out.
+fn unrolling_rates(point: Vector, radius: F64, direction: Vector) -> Vector {
+  Winding { distance, inner, outer, .. } = winding_at(point, radius)
+  thinning = max(2.0 * distance / (inner + outer), 0.5)
+  outward = point.xy().normalize_or_zero()
+  vec3(
+    outward.cross(direction.xy()) * 2.0 / (pi * radius * thinning),
+    outward.dot(direction.xy()) * -2.0 * radius * thinning,
+    direction.z,
+  )
 }
 
 // The area, over pi, that's swept by a line from the core to a spiral that stops growing at the

@@ -1,0 +1,66 @@
+// Follows the box of unbroken clay around a point back through the steps, to learn how thin it has
+// been pressed.
+import vectors { vec3 }
+import ./space { Axis, Vector }
+import ./warps { Warp }
+
+// The clay between two opposite faces of a cell, in millimeters of the finished piece.
+pub data Sheet { thickness: F64, normal: Vector }
+
+// The corners are in the coordinates of some earlier piece. There's a gradient for each of those
+// coordinates, which says how it changes with each millimeter moved in the finished piece.
+pub type Cell { low: Vector, high: Vector, gradients: [Vector; 3] }
+
+const lowest: Vector = vec3(-1.0, -1.0, -1.0)
+const highest: Vector = vec3(1.0, 1.0, 1.0)
+
+pub fn Cell.whole_piece(size: Vector) -> Cell {
+  var gradients = [lowest; 3]
+  for axis in Axis.all {
+    gradients[Int(axis)] = axis.direction().scale(2.0 / axis.of(size))
+  }
+
+  Cell { low: lowest, high: highest, gradients }
+}
+
+// Goes back through a join or a cut, which `earlier` undoes for one axis. What falls outside the
+// earlier piece is beyond a seam.
+pub fn Cell.remap(edit self, axis: Axis, earlier: fn(F64) -> F64) {
+  @low = axis.replaced(@low, max(earlier(axis.of(@low)), -1.0))
+  @high = axis.replaced(@high, min(earlier(axis.of(@high)), 1.0))
+  @gradients[Int(axis)] = @gradients[Int(axis)].scale(earlier(1.0) - earlier(0.0))
+}
+
+// Goes back through a warp at `point`. A box that's bent is no longer a box, so then this returns
+// its sheets, and starts again with the whole of the earlier piece.
+pub fn Cell.undo(edit self, warp: Warp, point: Vector) -> List<Sheet> {
+  var finished = List<Sheet>()
+  if warp is :quarter_turned(_) {
+    (a, b) = (warp.undo(@low), warp.undo(@high))
+    (@low, @high) = (a.min(b), a.max(b))
+  } else {
+    finished = @sheets()
+    (@low, @high) = (lowest, highest)
+  }
+
+  var gradients = [Vector.zero(); 3]
+  for later in Axis.all {
+    rates = warp.rates(point, later)
+    for earlier in Axis.all {
+      gradients[Int(earlier)] += @gradients[Int(later)].scale(earlier.of(rates))
+    }
+  }
+
+  @gradients = gradients
+  finished
+}
+
+// A gradient has no direction at the exact core of a roll, or once it has overflowed after a
+// thousand foldings. Neither makes a sheet.
+pub fn Cell.sheets(self) -> List<Sheet> {
+  Axis.all.filter_map(axis => {
+    gradient = @gradients[Int(axis)]
+    normal = try gradient.normalize()
+    Sheet { thickness: axis.of(@high - @low) / gradient.dot(normal), normal }
+  })
+}
