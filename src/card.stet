@@ -8,6 +8,7 @@ import ./space { millimeters_text }
 pub data Card {
   title: Text,
   notes: List<Text>,
+  warnings: List<Text> = [],
   picture: Picture,
   millimeters_wide: F64? = none,  // A picture that's to scale gets a ruler.
 }
@@ -22,7 +23,7 @@ const note_char_width = 8
 pub fn Card.svg(self) -> Text {
   text_width = max(
     @title.char_count() * title_char_width,
-    (@notes.map(note => note.char_count()).max() else 0) * note_char_width,
+    ((@notes + @warnings).map(note => note.char_count()).max() else 0) * note_char_width,
   )
   width = max(@picture.width, text_width) + 2 * margin
 
@@ -33,6 +34,11 @@ pub fn Card.svg(self) -> Text {
   for note in @notes {
     baseline += line_height
     captions.push("<text x='{margin}' y='{baseline}'>{note}</text>")
+  }
+
+  for warning in @warnings {
+    baseline += line_height
+    captions.push("<text x='{margin}' y='{baseline}' fill='#b3261e'>{warning}</text>")
   }
 
   header_height = baseline + 18

@@ -1,5 +1,6 @@
 // Names, draws and captions the pictures of a session.
 import ./card { Card }
+import ./layers { Warning }
 import ./picture { Light, Resolution }
 import ./report
 import ./session { Session }
@@ -13,12 +14,13 @@ pub type Format = svg | ppm
 // Passes each picture's file name and bytes to `save`.
 pub fn each_file<E>(
   session: Session,
+  warning: Warning?,
   format: Format,
   resolution: Resolution,
   save: fn(Str, [u8]) fails E,
 ) {
   for index in 0..session.outcomes.size {
-    card = step_card(session, index, resolution)
+    card = step_card(session, warning, index, resolution)
     save(file_name("step", index, session.outcomes.size, format), encode(card, format))
   }
 
@@ -28,13 +30,18 @@ pub fn each_file<E>(
   }
 }
 
-fn step_card(session: Session, index: Size, resolution: Resolution) -> Card {
+fn step_card(session: Session, warning: Warning?, index: Size, resolution: Resolution) -> Card {
   outcome = session.outcomes[index]
   forms = outcome.pieces.map(piece => piece.form)
   axis = if outcome.step.action is :cut(along, _) { along } else { Axis.width }
   Card {
     title: report.step_title(session, index),
     notes: report.pieces_made(session, index),
+    warnings: if warning is some(thin) and thin.step == index {
+      report.warning_lines(session, thin)
+    } else {
+      []
+    },
     picture: views.draw(session.studio.clay, forms, axis, shades(session), resolution),
   }
 }

@@ -5,16 +5,20 @@ import cli
 import io
 import system
 import ./gallery { Format }
+import ./layers { Warning }
 import ./picture { Resolution }
 import ./recipe
 import ./report
 import ./session { Session }
-import ./steps { Mistake }
+import ./steps { Mistake, is_workable }
+
+type Thickness = F64 where is_workable(it), "has to be from 0.001 to 100000"
 
 // Follows colored clay through a recipe's steps, and shows the pattern on any slice.
 data Options {
   recipe: cli.File,
   out: cli.File?,          // save the pictures in this folder
+  thin: Thickness = 0.2,   // warn of a layer thinner than this many millimeters
   format: Format = :svg,   // an SVG has captions, and a PPM has just the pixels
   size: Resolution = 600,  // pixels on a picture's longer side
 }
@@ -25,10 +29,11 @@ Options is cli.Cli {
 
 type Failure = in_recipe(Mistake) | read_failed(io.Error) | write_failed(io.Error)
 
-fn save_pictures(followed: Session, folder: Path, options: Options) {
+fn save_pictures(followed: Session, warning: Warning?, folder: Path, options: Options) {
   io.make_folders(folder)
   gallery.each_file(
     followed,
+    warning,
     options.format,
     options.size,
     (name, bytes) => io.save("{folder}/{name}", bytes, durable: false),
@@ -38,11 +43,16 @@ fn save_pictures(followed: Session, folder: Path, options: Options) {
 fn run(options: Options) {
   text = io.read_text(options.recipe.path()) catch e { fail Failure.read_failed(e) }
   followed = session.follow(recipe.parse(text)) catch e { fail Failure.in_recipe(e) }
+  warning = layers.first_warning(followed.studio.clay, followed.outcomes, options.thin)
   if options.out is some(folder) {
-    save_pictures(followed, folder.path(), options) catch e { fail Failure.write_failed(e) }
+    save_pictures(followed, warning, folder.path(), options) catch e {
+      fail Failure.write_failed(e)
+    }
   }
 
-  io.with_stdout(print => print(report.text(followed))) catch e { fail Failure.write_failed(e) }
+  io.with_stdout(print => print(report.text(followed, warning))) catch e {
+    fail Failure.write_failed(e)
+  }
 }
 
 fn main() -> u8 {

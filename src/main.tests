@@ -72,6 +72,27 @@ test "pictures are captioned SVGs unless another format is chosen" with scenario
   })
 }
 
+test "the warning is in the report, and on its step's picture alone" with scenarios {
+  with_recipe("{cane}\nslab c blue 20 x 20 x 1\nflatten c to 0.1999\nflatten c to 0.1", () => {
+    result = run_command("in --out o --size 8")
+    headline = "Warning: step 7 (line 9) is the first with a layer thinner than 0.2 mm."
+    expect result.exit_code == 0
+    expect result.stdout.contains("\n{headline}\n  In c, blue is down to 0.19 mm.\n  That's ")
+    for number in 1..=8 {
+      expect read_file("o/step-0{number}.svg") is some(svg)
+        and svg.contains(headline) == (number == 7)
+    }
+
+    expect run_command("in --thin 3.5").stdout.contains("Warning: step 2 (line 4) ")
+    expect not run_command("in --thin 0.1").stdout.contains("Warning")
+  })
+}
+
+test "an option that's out of range is refused" with scenarios {
+  option = each("--thin 0", "--thin=-1", "--thin nan", "--size 0", "--size 4097", "--format png")
+  with_recipe(cane, () => { expect run_command("in {option}").exit_code == 2 })
+}
+
 test "a used-up piece can't be sliced, and a slice can't miss its piece" with scenarios {
   (line, message) = each(
     ("slice cane", "cane was used up on line 7"),

@@ -1,10 +1,12 @@
 // Puts a session into words.
+import vectors { vec3 }
 import ./bench { Piece }
 import ./clay { Shape }
+import ./layers { Warning }
 import ./session { Session }
-import ./space { millimeters_text }
+import ./space { millimeters_text, millimeters_text_rounded_down }
 
-pub fn text(session: Session) -> Text {
+pub fn text(session: Session, warning: Warning?) -> Text {
   var report = ""
   for index in 0..session.outcomes.size {
     report.add("{step_title(session, index)}\n")
@@ -19,7 +21,25 @@ pub fn text(session: Session) -> Text {
     report.add("  {describe(session, name, session.studio.bench.pieces[name])}\n")
   }
 
+  if warning is some(thin) {
+    report.add("\n{warning_lines(session, thin).join("\n  ")}\n")
+  }
+
   report
+}
+
+pub fn warning_lines(session: Session, warning: Warning) -> List<Text> {
+  outcome = session.outcomes[warning.step]
+  layer = warning.layer
+  at = outcome.pieces.find_where(piece => piece.form == layer.form)
+    else panic("the step made the layer's piece")
+  thickness = millimeters_text_rounded_down(layer.thickness)
+  place = (layer.point + vec3(1.0, 1.0, 1.0)).times(session.studio.clay.size(layer.form)).scale(0.5)
+  [
+    "Warning: step {warning.step + 1} (line {outcome.step.line}) is the first with a layer thinner than {warning.limit} mm.",
+    "In {outcome.step.outputs[at]}, {session.palette[layer.color].name} is down to {thickness} mm.",
+    "That's {millimeters_text(place.x)} mm from the left, {millimeters_text(place.z)} from the front and {millimeters_text(place.y)} from the bottom.",
+  ]
 }
 
 pub fn step_title(session: Session, index: Size) -> Text {

@@ -36,8 +36,23 @@ pub fn Axis.right_and_up(self) -> (Axis, Axis) {
 
 // A distance to a tenth of a millimeter, or to two significant digits if it's below 1.
 pub fn millimeters_text(distance: F64) -> Text {
-  places = if 0.0 < distance < 1.0 { 1.0 - distance.log10().floor() } else { 1.0 }
-  distance.round_to(places.to_int_clamped(1, 15)).without_exponent()
+  distance.round_to(places_to_show(distance)).without_exponent()
+}
+
+// Rounds down instead, so that what's just below a limit doesn't seem to meet it.
+pub fn millimeters_text_rounded_down(distance: F64) -> Text {
+  scale = F64(10).powi(places_to_show(distance))
+  millimeters_text((distance * scale * (1.0 + 1e-7)).floor() / scale)
+}
+
+fn places_to_show(distance: F64) -> Int {
+  if 0.0 < distance < 1.0 { (1.0 - distance.log10().floor()).to_int_clamped(1, 15) } else { 1 }
+}
+
+test millimeters_text_rounded_down {
+  0.199           => "0.19"
+  0.299_999_999_9 => "0.3"
+  1.96            => "1.9"
 }
 
 test millimeters_text {
