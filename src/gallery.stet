@@ -4,7 +4,7 @@ import ./layers { Warning }
 import ./picture { Light, Resolution }
 import ./report
 import ./session { Session }
-import ./slices
+import ./slices { Plane }
 import ./space { Axis }
 import ./views
 
@@ -32,18 +32,28 @@ pub fn each_file<E>(
 
 fn step_card(session: Session, warning: Warning?, index: Size, resolution: Resolution) -> Card {
   outcome = session.outcomes[index]
+  clay = session.studio.clay
   forms = outcome.pieces.map(piece => piece.form)
   axis = if outcome.step.action is :cut(along, _) { along } else { Axis.width }
-  Card {
+  var card = Card {
     title: report.step_title(session, index),
     notes: report.pieces_made(session, index),
-    warnings: if warning is some(thin) and thin.step == index {
-      report.warning_lines(session, thin)
-    } else {
-      []
-    },
-    picture: views.draw(session.studio.clay, forms, axis, shades(session), resolution),
+    picture: views.draw(clay, forms, axis, shades(session), resolution),
   }
+
+  // A plain skin can hide all that a step did. A slab hides nothing, and a cut shows its own faces.
+  if outcome.step.action is :join(_) | :work(_) {
+    middle = Plane { axis: :length, fraction: 0.5 }
+    inside = slices.draw(clay, forms[0], middle, shades(session), (2 * resolution).ceil_div(3))
+    card.picture = card.picture.beside(inside, resolution / 15)
+    card.notes.push("The outside, and a slice halfway along the length")
+  }
+
+  if warning is some(thin) and thin.step == index {
+    card.warnings = report.warning_lines(session, thin)
+  }
+
+  card
 }
 
 fn slice_card(session: Session, index: Size, resolution: Resolution) -> Card {

@@ -20,7 +20,7 @@ data Options {
   out: cli.File?,          // save the pictures in this folder
   thin: Thickness = 0.2,   // warn of a layer thinner than this many millimeters
   format: Format = :svg,   // an SVG has captions, and a PPM has just the pixels
-  size: Resolution = 600,  // pixels on a picture's longer side
+  size: Resolution = 600,  // pixels on the longer side of a slice or a view
 }
 
 Options is cli.Cli {

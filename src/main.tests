@@ -53,8 +53,11 @@ test "a slice shows its piece as it was on that line" with scenarios {
 test "there's a picture after each step" with scenarios {
   with_recipe(cane, () => {
     expect run_command("in --out o --format ppm --size 12").exit_code == 0
-    for number in 1..=5 {
-      expect read_file_bytes("o/step-0{number}.ppm") is some(ppm) and ppm.starts_with("P6\n12 ")
+
+    // The stack and the roll have a slice beside them.
+    for (number, width) in [(1, 12), (2, 12), (3, 20), (4, 20), (5, 12)] {
+      expect read_file_bytes("o/step-0{number}.ppm") is some(ppm)
+        and ppm.starts_with("P6\n{width} ")
     }
 
     expect read_file_bytes("o/step-06.ppm") is none

@@ -91,4 +91,28 @@ fn to_byte(light: F64) -> u8 {
   u8((colors.linear_to_srgb(light) * 255.0).round().to_int_clamped(0, 255))
 }
 
+// Sets `other` to the right of this picture, with their middles level.
+pub fn Picture.beside(self, other: Picture, gap: Size) -> Picture {
+  width = @width + gap + other.width
+  height = max(@height, other.height)
+  channels = [backdrop.red(), backdrop.green(), backdrop.blue()]
+  var both = Picture {
+    width,
+    height,
+    rgb: List.filled_by(3 * width * height, at => channels[at % 3]),
+  }
+
+  both.paste(self, 0)
+  both.paste(other, @width + gap)
+  both
+}
+
+fn Picture.paste(edit self, part: Picture, left: Size) {
+  top = (@height - part.height) / 2
+  for row in 0..part.height {
+    start = 3 * ((top + row) * @width + left)
+    for at in 0..3 * part.width { @rgb[start + at] = part.rgb[3 * row * part.width + at] }
+  }
+}
+
 pub fn Picture.ppm(self) -> List<u8> { concat(["P6\n{@width} {@height}\n255\n", @rgb]) }

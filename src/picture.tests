@@ -19,3 +19,12 @@ test "a sliver is still one pixel high" {
   picture = paint(sliver, 10, _ => Vec3.zero())
   expect (picture.width, picture.height) == (10, 1)
 }
+
+test "two pictures side by side are level" {
+  dot = Picture { width: 1, height: 1, rgb: [1, 1, 1] }
+  bar = Picture { width: 1, height: 3, rgb: [2, 2, 2, 3, 3, 3, 4, 4, 4] }
+  both = dot.beside(bar, 1)
+  empty = backdrop.red()
+  expect (both.width, both.height) == (3, 3)
+  expect both.rgb.chunks(3).map(rgb => rgb[0]) == [empty, empty, 2, 1, empty, 3, empty, empty, 4]
+}
