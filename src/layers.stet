@@ -1,4 +1,5 @@
 // Finds the first step at which a layer is too thin to see. A layer is a run of one color.
+import parallel
 import ./cells { Sheet }
 import ./clay { Clay, FormId }
 import ./sampling
@@ -40,10 +41,11 @@ fn thin_layers(clay: Clay, outcome: Outcome, limit: F64) -> List<ThinLayer> {
   var found = List<ThinLayer>()
   for piece in outcome.pieces {
     outline = clay.shape(piece.form).outline
-    for index in 0..samples_per_piece {
-      point = sampling.point(outline, index)
-      if thin_layer_at(clay, piece.form, point, limit) is some(layer) { found.push(layer) }
-    }
+    samples = parallel.filled_by(samples_per_piece, index => {
+      thin_layer_at(clay, piece.form, sampling.point(outline, index), limit)
+    })
+
+    found.append(samples.filter_map(sample => sample))
   }
 
   found
