@@ -37,7 +37,8 @@ pub fn Window.around(points: [Vec2<F64>]) -> Window {
 
 pub fn Window.size(self) -> Vec2<F64> { @high - @low }
 
-// A pixel takes a few samples, and many more if those differ.
+// A pixel takes a few samples, and many more if those differ. It also takes them all beside a pixel
+// that was mixed, since in well-kneaded clay a few can agree by chance and leave a speck.
 const first_samples = 8
 const all_samples = 32
 
@@ -55,12 +56,15 @@ pub fn paint(
   var rgb = List.filled(3 * width * height, u8(0))
   rgb.parallel_chunks(3 * width, (start, edit bytes) => {
     row = start / (3 * width)
+    var follows_mixed = false
     for column in 0..width {
       corner = vec2(F64(column), F64(height - 1 - row))
-      light = average(row * width + column, offset => {
+      least_samples = if follows_mixed { all_samples } else { first_samples }
+      (light, is_mixed) = average(row * width + column, least_samples, offset => {
         light_at(window.low + (corner + offset).times(pixel_size))
       })
 
+      follows_mixed = is_mixed
       for channel in 0..3 {
         bytes[3 * column + channel] = to_byte(light.component(channel))
       }
@@ -70,21 +74,22 @@ pub fn paint(
   Picture { width, height, rgb }
 }
 
-// Each pixel's samples start somewhere else, which keeps regular layers from making a moiré.
-fn average(pixel: Size, light_at: fn(Vec2<F64>) -> Light) -> Light {
+// Returns a pixel's light, and whether its samples differed. Each pixel's samples start somewhere
+// else, which keeps regular layers from making a moiré.
+fn average(pixel: Size, least_samples: Size, light_at: fn(Vec2<F64>) -> Light) -> (Light, Bool) {
   bits = splitmix.mix(u64(pixel) + 1)
   start = vec2(F64(bits >> 32), F64(bits & 0xffff_ffff)).scale(1.0 / 4_294_967_296.0)
   first = light_at(start)
   var sum = first, is_plain = true
   for index in 1..all_samples {
-    if index == first_samples and is_plain { return first }
+    if index == least_samples and is_plain { return (first, false) }
     travel = start + vec2(0.618_033_988_75, 0.414_213_562_37).scale(F64(index))
     light = light_at(travel.map(coordinate => coordinate - coordinate.floor()))
     is_plain = is_plain and light == first
     sum += light
   }
 
-  sum.scale(1.0 / F64(all_samples))
+  (sum.scale(1.0 / F64(all_samples)), not is_plain)
 }
 
 fn to_byte(light: F64) -> u8 {

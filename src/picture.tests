@@ -28,3 +28,8 @@ test "two pictures side by side are level" {
   expect (both.width, both.height) == (3, 3)
   expect both.rgb.chunks(3).map(rgb => rgb[0]) == [empty, empty, 2, 1, empty, 3, empty, empty, 4]
 }
+
+test "a random mix of black and white has no specks of either" {
+  picture = paint(window, 60, at => vec3(1.0, 1.0, 1.0).scale(F64(splitmix.mix(at.x.bits()) & 1)))
+  for row in picture.rgb.chunks(3 * 60) { expect row[3..].all(byte => 0 < byte < 255) }
+}
