@@ -1,7 +1,7 @@
 # Notes
 
 ## Open questions about the spec
-- **What is a layer?** It's taken to be a run of one color, so two white sheets that touch are one layer. A roll's feathered ends and its very core taper to nothing however thick the slab was, so that taper doesn't count as thinning. Otherwise every roll would get the warning.
+- **What is a layer?** It's taken to be a run of one color, so two white sheets that touch are one layer. A roll's feathered ends and its very core taper to nothing however thick the slab was, so that taper doesn't count as thinning. Otherwise every roll would get the warning. Nor does the sliver where a knife grazes a curved layer.
 - **May a used-up piece's name come back?** It may be given to a new piece, so that kneading can halve `dough` and stack the halves as `dough` again. The old piece stays used up.
 - **Does a slice use up its piece?** No. A slice is a look at what a cut there would show. `cut` and `halve` are the real cuts.
 
@@ -12,3 +12,13 @@
 4. No step changes how much clay there is: the sizes, the weights and the pictures agree.
 5. The warning names the first step at which a sampled layer is below the thickness that I chose, and there's no warning if none is.
 6. A mistake in my recipe is reported with its line, and nothing is written.
+
+## Other rules
+- Slabs count as steps, and colors and slices don't. There's one warning at most.
+- Each piece is sampled at 4,096 fixed points for the warning, so a layer that's a smaller share of it than that may be missed. A layer exactly at the chosen thickness isn't below it.
+- A slab's weight is rounded to the nearest gram, which may be 0. A cut shares each color by where 16,384 samples of each part find it, and an odd gram goes to the earlier part.
+- Every side of a piece stays between 0.001 mm and 100 m, a twist is at most 1,000 turns, and a slice leans at most 90 degrees.
+- A log stays round when it's stretched, twisted, cut or joined to other logs by length, or turned so that it still lies along the length. Before any other step it's knocked square, and a cut's places are measured after that.
+- A new piece can't take the name of one that's still on the bench. `as`, `into`, `by` and `at` can't be names.
+- Pictures replace files of the same name, and nothing else in the folder is touched, so a longer recipe's old pictures stay.
+- Layers finer than a pixel are averaged as light. Pigments aren't mixed, so real kneaded clay may come out darker.
