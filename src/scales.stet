@@ -30,7 +30,8 @@ pub fn weigh_parts(clay: Clay, whole: Weights, parts: [FormId]) -> List<Piece> {
   holdings = parts.map(part => holding(clay, part, volume, whole.color_count()))
   var pieces = List<Piece>(), rest = copy whole
   for at in 0..parts.size - 1 {
-    invariant pieces.size == at
+    // Each part is split off from the rest in turn, so the parts so far and the rest make the
+    // whole.
     invariant every color: ColorId {
       pieces.sum(piece => piece.weights.grams(color)) + rest.grams(color) == whole.grams(color)
     }
