@@ -91,14 +91,36 @@ test "the warning is in the report, and on its step's picture alone" with scenar
   })
 }
 
+test "the warning says which piece the layer is in, and where" with scenarios {
+  veined = """
+    color white white
+    color blue blue
+    slab a white 30 x 3 x 2
+    slab b blue 10 x 3 x 2
+    join a b as it
+    cut it into left right by width at 29.9
+    slice right swing 5
+    """
+  with_recipe(veined, () => {
+    report = run_command("in").stdout
+    expect report.contains("  right: block 10.1 x 3 x 2 mm, 0 g\n")
+    expect report.contains("Slice 1: right after step 4, by length at 1.5 mm, swing 5\n")
+    (_, some(place)) =
+      report.cut_text("In right, white is down to 0.1 mm.\n  That's ") else panic("{report}")
+    [left, front, bottom] = place.words().filter_map(word => word.to_float()) else panic("{report}")
+    expect 0.0 <= left <= 0.1 and 0.0 <= front <= 3.0 and 0.0 <= bottom <= 2.0
+  })
+}
+
 test "an option that's out of range is refused" with scenarios {
   option = each("--thin 0", "--thin=-1", "--thin nan", "--size 0", "--size 4097", "--format png")
   with_recipe(cane, () => { expect run_command("in {option}").exit_code == 2 })
 }
 
-test "a used-up piece can't be sliced, and a slice can't miss its piece" with scenarios {
+test "a slice has to be of a piece on the bench, and inside it" with scenarios {
   (line, message) = each(
     ("slice cane", "cane was used up on line 7"),
+    ("slice frnt", "there's no piece named frnt"),
     ("slice front at 26", "the slice has to be inside the length of 25 mm"),
     ("slice front at -1%", "the slice has to be inside the length of 25 mm"),
   )

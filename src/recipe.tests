@@ -67,6 +67,7 @@ test complaint {
   "flatten a to 2 keeping all" => `2: expected width or length, but found "all"`
   "twist a 1e9"                => `2: expected an angle from -360000 to 360000 degrees, but found "1e9"`
   "slice a tilt 91"            => `2: expected an angle from -90 to 90 degrees, but found "91"`
+  "roll"                       => "2: expected a name, but found the end of the line"
   "turn a 45"                  => `2: expected a multiple of 90 degrees, but found "45"`
   "roll a\u{1b}"               => "2: there's a character that can't be printed"
 }
