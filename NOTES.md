@@ -1,7 +1,7 @@
 # Notes
 
 ## Open questions about the spec
-- **What is a layer?** It's taken to be a run of one color, so two white sheets that touch are one layer. A roll's feathered ends and its very core taper to nothing however thick the slab was, so that taper doesn't count as thinning. Otherwise every roll would get the warning. Nor does the sliver where a knife grazes a curved layer.
+- **What is a layer?** It's taken to be a run of one color, so two white sheets that touch are one layer. A roll's feathered ends and its very core taper to nothing however thick the slab was, so that taper doesn't count as thinning. Otherwise every roll would get the warning. Nor does the sliver where a knife, a seam or the surface grazes a curved layer, or the corner of a bold patch.
 - **May a used-up piece's name come back?** It may be given to a new piece, so that kneading can halve `dough` and stack the halves as `dough` again. The old piece stays used up.
 - **Does a slice use up its piece?** No. A slice is a look at what a cut there would show. `cut` and `halve` are the real cuts.
 

@@ -4,8 +4,9 @@ import vectors { vec3 }
 import ./space { Axis, Vector }
 import ./warps { Warp }
 
-// The clay between two opposite faces of a cell, in millimeters of the finished piece.
-pub data Sheet { thickness: F64, normal: Vector }
+// The clay between two opposite faces of a cell, in millimeters of the finished piece. The normal
+// points from the first face to the second, and the point is `depth` past the first.
+pub data Sheet { thickness: F64, normal: Vector, depth: F64 }
 
 // The corners are in the coordinates of some earlier piece. There's a gradient for each of those
 // coordinates, which says how it changes with each millimeter moved in the finished piece.
@@ -39,7 +40,7 @@ pub fn Cell.undo(edit self, warp: Warp, point: Vector) -> List<Sheet> {
     (a, b) = (warp.undo(@low), warp.undo(@high))
     (@low, @high) = (a.min(b), a.max(b))
   } else {
-    finished = @sheets()
+    finished = @sheets(point)
     (@low, @high) = (lowest, highest)
   }
 
@@ -57,10 +58,11 @@ pub fn Cell.undo(edit self, warp: Warp, point: Vector) -> List<Sheet> {
 
 // A gradient has no direction at the exact core of a roll, or once it has overflowed after a
 // thousand foldings. Neither makes a sheet.
-pub fn Cell.sheets(self) -> List<Sheet> {
+pub fn Cell.sheets(self, point: Vector) -> List<Sheet> {
   Axis.all.filter_map(axis => {
     gradient = @gradients[Int(axis)]
     normal = try gradient.normalize()
-    Sheet { thickness: axis.of(@high - @low) / gradient.dot(normal), normal }
+    rate = gradient.dot(normal)
+    Sheet { thickness: axis.of(@high - @low) / rate, normal, depth: axis.of(point - @low) / rate }
   })
 }

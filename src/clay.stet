@@ -213,7 +213,7 @@ pub fn Clay.sheets_at(self, piece: FormId, start: Vector) -> List<Sheet> {
   var form = piece, point = start, cell = Cell.whole_piece(@size(piece)), sheets = List<Sheet>()
   loop {
     match @forms[form].source {
-      :lump(_) => return sheets + cell.sheets()
+      :lump(_) => return sheets + cell.sheets(point)
       :resized(before) => form = before
       :warped(before, warp) => {
         sheets.append(cell.undo(warp, point))

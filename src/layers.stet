@@ -1,4 +1,5 @@
 // Finds the first step at which a layer is too thin to see. A layer is a run of one color.
+import math { tau }
 import parallel
 import ./cells { Sheet }
 import ./clay { Clay, FormId }
@@ -57,38 +58,89 @@ fn is_below(thickness: F64, limit: F64) -> Bool { thickness < limit * (1.0 - 1e-
 // The sheets say which ways across a layer are worth measuring. Measuring every way would find
 // short runs of color at the corners of even the boldest pattern.
 fn thin_layer_at(clay: Clay, form: FormId, point: Vector, limit: F64) -> ThinLayer? {
-  var suspects = clay.sheets_at(form, point).filter(sheet => is_below(sheet.thickness, limit))
+  sheets = clay.sheets_at(form, point)
+  var suspects = sheets.filter(sheet => is_below(sheet.thickness, limit))
   while suspects.min_by(sheet => sheet.thickness) is some(found) {
     sheet = copy found
     color = clay.trace(form, point).color
-    probe = Probe { clay, form, point, color, sheet, limit }
-    thickness = max(sheet.thickness, probe.reach(1.0) + probe.reach(-1.0))
-    if is_below(thickness, limit) { return ThinLayer { form, point, color, thickness } }
+    measured = Probe { clay, form, color, sheet, limit }.measure(point, sheets)
+    if measured is some(thickness) and is_below(thickness, limit) {
+      return ThinLayer { form, point, color, thickness }
+    }
+
     suspects.retain(other => other.normal.dot(sheet.normal).abs() < 0.99)
   }
 
   none
 }
 
-// Measures a point's color across a thin sheet, since the sheets beside it may be the same color.
-data Probe {
-  clay: read Clay,
-  form: FormId,
-  point: Vector,
-  color: ColorId,
-  sheet: Sheet,
-  limit: F64,
+// Measures a color across a thin sheet. The sheets beside it may be the same color, and if it's
+// curved, its own thickness is only an estimate.
+data Probe { clay: read Clay, form: FormId, color: ColorId, sheet: Sheet, limit: F64 }
+
+// A straight line through one color, which goes this many millimeters each way from the point.
+data Run { point: Vector, ahead: F64, behind: F64 }
+
+fn Run.length(self) -> F64 { @ahead + @behind }
+
+// Returns the layer's thickness, or none if it can't be told from this point.
+fn Probe.measure(self, point: Vector, sheets: [Sheet]) -> F64? {
+  var run = @run_through(point)
+  if sheets.any(other => @is_cut_off(run, other)) { return none }
+  while run.length() < @limit { run = @longer_run_beside(run) else break }
+
+  @thickness(run)
 }
 
-// How far the color goes to one side, up to the limit. The strides begin shorter than the sheet is
-// thick, so that they don't jump over a neighbor like it.
-fn Probe.reach(self, side: F64) -> F64 {
+fn Probe.thickness(self, run: Run) -> F64 { max(@sheet.thickness, run.length()) }
+
+// Whether the run comes to a face of a much thicker sheet that lies at a slant to this one. That's
+// where the layer ends, at the surface, a cut or a seam, and it may be feathered there.
+fn Probe.is_cut_off(self, run: Run, other: Sheet) -> Bool {
+  thickness = @thickness(run)
+  is_parallel = other.normal.cross(@sheet.normal).length() < 1e-4
+  if is_parallel or other.thickness < 2.0 * thickness { return false }
+
+  // The margin allows for a face that curves.
+  margin = thickness / 10.0
+  [run.ahead + margin, -run.behind - margin].any(end => {
+    not 0.0 < other.depth + end * other.normal.dot(@sheet.normal) < other.thickness
+  })
+}
+
+// A layer's two faces lie alongside each other. So if a run lengthens by more than this for each
+// millimeter that it's moved sideways, it has only clipped a corner or grazed a curve.
+const steepest_taper = 0.1
+
+fn Probe.longer_run_beside(self, run: Run) -> Run? {
+  middle = @moved(run.point, @sheet.normal, (run.ahead - run.behind) / 2.0)
+  shift = run.length() / 8.0
+  across = try @sheet.normal.unit_perpendicular()
+  along = across.cross(@sheet.normal)
+  for eighth in 0..8 {
+    bearing = tau * F64(eighth) / 8.0
+    beside = @moved(middle, across.scale(bearing.cos()) + along.scale(bearing.sin()), shift)
+    if not @has_color_at(beside) { continue }
+    other = @run_through(beside)
+    if other.length() > run.length() + steepest_taper * shift { return other }
+  }
+
+  none
+}
+
+fn Probe.run_through(self, point: Vector) -> Run {
+  Run { point, ahead: @reach(point, @sheet.normal), behind: @reach(point, -@sheet.normal) }
+}
+
+// How far the color goes in one direction, up to the limit. The strides begin shorter than the
+// sheet is thick, so that they don't jump over a neighbor like it.
+fn Probe.reach(self, point: Vector, direction: Vector) -> F64 {
   var inside = 0.0, stride = max(@sheet.thickness / 4.0, @limit / 1e4)
   while inside < @limit {
-    if not @has_color_at(side * (inside + stride)) {
+    if not @has_color_at(@moved(point, direction, inside + stride)) {
       for _ in 0..24 {
         stride /= 2.0
-        if @has_color_at(side * (inside + stride)) { inside += stride }
+        if @has_color_at(@moved(point, direction, inside + stride)) { inside += stride }
       }
 
       return inside
@@ -101,8 +153,10 @@ fn Probe.reach(self, side: F64) -> F64 {
   @limit
 }
 
-fn Probe.has_color_at(self, millimeters: F64) -> Bool {
-  shape = @clay.shape(@form)
-  point = @point + @sheet.normal.over(shape.size).scale(2.0 * millimeters)
-  shape.outline.contains(point) and @clay.trace(@form, point).color == @color
+fn Probe.moved(self, point: Vector, direction: Vector, millimeters: F64) -> Vector {
+  point + direction.over(@clay.size(@form)).scale(2.0 * millimeters)
+}
+
+fn Probe.has_color_at(self, point: Vector) -> Bool {
+  @clay.shape(@form).outline.contains(point) and @clay.trace(@form, point).color == @color
 }

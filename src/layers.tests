@@ -1,3 +1,4 @@
+import math { pi }
 import ./recipe
 import ./session
 
@@ -79,4 +80,90 @@ test "a flattened stack warns just when one of its runs of color is below the li
   } else {
     expect found == "none"
   }
+}
+
+// The thinnest layer below the limit that the last step left, whatever the earlier ones did.
+fn thinnest_at_end(steps: Str, limit: F64) -> F64? {
+  followed = session.follow(recipe.parse("color white white\ncolor blue blue\n{steps}"))
+  last = followed.outcomes[followed.outcomes.size - 1..]
+  first_warning(followed.studio.clay, last, limit)?.layer.thickness
+}
+
+// The thinnest layer is known to be from `least` to `most` thick. No limit may find it otherwise.
+fn expect_thinnest(steps: Str, least: F64, most: F64) {
+  expect thinnest_at_end(steps, least) is none
+  for limit in [1.001 * most, 2.0 * most] {
+    expect thinnest_at_end(steps, limit) is some(thickness) and least <= thickness <= most
+  }
+}
+
+const halves = "slab a white 30 x 100 x 15\nslab b blue 30 x 100 x 15\nstack a b as it\n"
+
+// Doubles the number of sheets in a piece that's 30 mm high.
+const knead = "halve it into a b by width\nstack a b as it\nflatten it to 30 keeping length\n"
+
+test "bands that are 5 mm wide get no warning at 1.5 mm" {
+  expect warning_for("{halves}round it\ntwist it 3600", 1.5) == "none"
+}
+
+test "a twist's bands are half of one turn's length thick, or a little less where they lean" {
+  degrees = each(1800.0, 3600.0, -36_000.0)
+  band = 100.0 * 180.0 / degrees.abs()
+  expect_thinnest("{halves}round it\ntwist it {degrees}", 0.9 * band, band)
+}
+
+test "bands keep their thickness where they run out at a cut or a seam" {
+  steps = each(
+    "twist it 3600",
+    "round it\ntwist it 3600\nhalve it into a b by width",
+    "round it\ntwist it 3600\ncut it into a b at 33\nturn b 180 about height\njoin a b as it by length",
+    "slab end blue 30 x 100 x 30\njoin it end as it by length\nround it\ntwist it 7200",
+  )
+
+  expect_thinnest(halves + steps, 4.5, 5.0)
+}
+
+test "a rounded frame is a ring, however it's twisted and whatever sheets its core is made of" {
+  frame = """
+    slab a blue 30 x 100 x 5
+    slab b blue 30 x 100 x 5
+    stack a it b as it
+    slab a blue 5 x 100 x 40
+    slab b blue 5 x 100 x 40
+    join a it b as it
+    round it
+    """
+  (kneadings, degrees) = each((0, 0), (0, 3600), (4, 0))
+  steps = "slab it white 30 x 100 x 30\n{knead.repeat(kneadings)}{frame}\ntwist it {degrees}"
+
+  // A square of side 40 becomes a circle of the same area, and the frame is an eighth of either.
+  ring = 5.0 * (4.0 / pi).sqrt()
+  expect_thinnest(steps, 0.99 * ring, 1.01 * ring)
+}
+
+test "a thread in the corner of a block is still found once it's rounded and drawn out" {
+  steps = """
+    slab a blue 3 x 100 x 3
+    slab b white 27 x 100 x 3
+    join a b as base
+    slab c white 30 x 100 x 27
+    stack base c as it
+    round it
+    stretch it to 900
+    """
+
+  // It has become a triangle on the rim, which is this deep.
+  depth = (4.0 / pi).sqrt()
+  expect_thinnest(steps, 0.85 * depth, 1.2 * depth)
+}
+
+test "plain clay has no layers, however it's bent" {
+  steps = each(
+    "round it\ntwist it 36000",
+    "twist it 3600",
+    "{knead.repeat(4)}round it\ntwist it 500",
+    "flatten it to 10 keeping length\nroll it\ntwist it 900\nturn it 90 about height\ntwist it 4000",
+  )
+
+  expect thinnest_at_end("slab it white 30 x 100 x 30\n{steps}", 12.0) is none
 }
