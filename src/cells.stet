@@ -9,7 +9,8 @@ import ./warps { Warp }
 pub data Sheet { thickness: F64, normal: Vector, depth: F64 }
 
 // The corners are in the coordinates of some earlier piece. There's a gradient for each of those
-// coordinates, which says how it changes with each millimeter moved in the finished piece.
+// coordinates, which says how it changes with each millimeter moved in the finished piece. In a
+// log, the corners are those that the cell would have if the log were knocked square.
 pub type Cell { low: Vector, high: Vector, gradients: [Vector; 3] }
 
 const lowest: Vector = vec3(-1.0, -1.0, -1.0)
@@ -32,16 +33,22 @@ pub fn Cell.remap(edit self, axis: Axis, earlier: fn(F64) -> F64) {
   @gradients[Int(axis)] = @gradients[Int(axis)].scale(earlier(1.0) - earlier(0.0))
 }
 
-// Goes back through a warp at `point`. A box that's bent is no longer a box, so then this returns
-// its sheets, and starts again with the whole of the earlier piece.
+// Goes back through a warp at `point`. A cell has sheets only in a block, so this returns them as
+// it goes from a block into a log.
 pub fn Cell.undo(edit self, warp: Warp, point: Vector) -> List<Sheet> {
   var finished = List<Sheet>()
-  if warp is :quarter_turned(_) {
-    (a, b) = (warp.undo(@low), warp.undo(@high))
-    (@low, @high) = (a.min(b), a.max(b))
-  } else {
-    finished = @sheets(point)
-    (@low, @high) = (lowest, highest)
+  match warp {
+    :quarter_turned(_) => {
+      (a, b) = (warp.undo(@low), warp.undo(@high))
+      (@low, @high) = (a.min(b), a.max(b))
+    }
+    :squared => finished = @sheets(point)
+    :rounded => {}
+
+    // A box that's wound up is no longer a box, so only its ends are kept.
+    :rolled(_) | :twisted(_) => {
+      (@low, @high) = (vec3(-1.0, -1.0, @low.z), vec3(1.0, 1.0, @high.z))
+    }
   }
 
   var gradients = [Vector.zero(); 3]

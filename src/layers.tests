@@ -167,3 +167,16 @@ test "plain clay has no layers, however it's bent" {
 
   expect thinnest_at_end("slab it white 30 x 100 x 30\n{steps}", 12.0) is none
 }
+
+test "a cut across a log can leave a thin disc of color" {
+  rod = "slab a white 30 x 30 x 30\nslab b blue 30 x 30 x 30\njoin a b as it by length\n"
+  bend = each("round it", "roll it", "twist it 700")
+  expect warning_for("{rod}{bend}\ncut it into a b at 30.3", 0.5) == "5 blue 0.30"
+  expect warning_for("{rod}{bend}\ncut it into a b at 30.3", 0.3) == "none"
+}
+
+test "layers are flat again once their log is knocked square, so a cut can leave a thin one" {
+  steps = "{halves}round it\nstretch it to 400\ncut it into a b by height at 7.8"
+  expect warning_for(steps, 0.5) == "6 blue 0.30"
+  expect warning_for(steps, 0.3) == "none"
+}
