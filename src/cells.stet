@@ -1,17 +1,28 @@
 // Follows the box of unbroken clay around a point back through the steps, to learn how thin it has
 // been pressed.
+import arrays
 import vectors { vec3 }
 import ./space { Axis, Vector }
 import ./warps { Warp }
 
 // The clay between two opposite faces of a cell, in millimeters of the finished piece. The normal
 // points from the first face to the second, and the point is `depth` past the first.
-pub data Sheet { thickness: F64, normal: Vector, depth: F64 }
+pub data Sheet {
+  thickness: F64,
+  normal: Vector,
+  depth: F64,
+  taper: F64,  // how many times thinner than `thickness` it is here, at the end of a roll
+}
 
 // The corners are in the coordinates of some earlier piece. There's a gradient for each of those
 // coordinates, which says how it changes with each millimeter moved in the finished piece. In a
 // log, the corners are those that the cell would have if the log were knocked square.
-pub type Cell { low: Vector, high: Vector, gradients: [Vector; 3] }
+pub type Cell {
+  low: Vector,
+  high: Vector,
+  gradients: [Vector; 3],
+  tapered_gradients: [Vector; 3],  // the same, with the taper of every roll left in
+}
 
 const lowest: Vector = vec3(-1.0, -1.0, -1.0)
 const highest: Vector = vec3(1.0, 1.0, 1.0)
@@ -22,7 +33,7 @@ pub fn Cell.whole_piece(size: Vector) -> Cell {
     gradients[Int(axis)] = axis.direction().scale(2.0 / axis.of(size))
   }
 
-  Cell { low: lowest, high: highest, gradients }
+  Cell { low: lowest, high: highest, gradients, tapered_gradients: gradients }
 }
 
 // Goes back through a join or a cut, which `earlier` undoes for one axis. What falls outside the
@@ -30,7 +41,9 @@ pub fn Cell.whole_piece(size: Vector) -> Cell {
 pub fn Cell.remap(edit self, axis: Axis, earlier: fn(F64) -> F64) {
   @low = axis.replaced(@low, max(earlier(axis.of(@low)), -1.0))
   @high = axis.replaced(@high, min(earlier(axis.of(@high)), 1.0))
-  @gradients[Int(axis)] = @gradients[Int(axis)].scale(earlier(1.0) - earlier(0.0))
+  rate = earlier(1.0) - earlier(0.0)
+  @gradients[Int(axis)] = @gradients[Int(axis)].scale(rate)
+  @tapered_gradients[Int(axis)] = @tapered_gradients[Int(axis)].scale(rate)
 }
 
 // Goes back through a warp at `point`. A cell has sheets only in a block, so this returns them as
@@ -51,16 +64,23 @@ pub fn Cell.undo(edit self, warp: Warp, point: Vector) -> List<Sheet> {
     }
   }
 
-  var gradients = [Vector.zero(); 3]
+  rates = arrays.map([Axis.width, :height, :length], axis => warp.rates(point, axis))
+  taper = warp.taper(point)
+  @gradients = chained(@gradients, rates)
+  @tapered_gradients = chained(@tapered_gradients, arrays.map(rates, rate => rate.times(taper)))
+  finished
+}
+
+// The gradients from before a warp, given those from after it and the warp's rates along each axis.
+fn chained(gradients: [Vector; 3], rates: [Vector; 3]) -> [Vector; 3] {
+  var before = [Vector.zero(); 3]
   for later in Axis.all {
-    rates = warp.rates(point, later)
     for earlier in Axis.all {
-      gradients[Int(earlier)] += @gradients[Int(later)].scale(earlier.of(rates))
+      before[Int(earlier)] += gradients[Int(later)].scale(earlier.of(rates[Int(later)]))
     }
   }
 
-  @gradients = gradients
-  finished
+  before
 }
 
 // A gradient has no direction at the exact core of a roll, or once it has overflowed after a
@@ -70,6 +90,11 @@ pub fn Cell.sheets(self, point: Vector) -> List<Sheet> {
     gradient = @gradients[Int(axis)]
     normal = try gradient.normalize()
     rate = gradient.dot(normal)
-    Sheet { thickness: axis.of(@high - @low) / rate, normal, depth: axis.of(point - @low) / rate }
+    Sheet {
+      thickness: axis.of(@high - @low) / rate,
+      normal,
+      depth: axis.of(point - @low) / rate,
+      taper: max(@tapered_gradients[Int(axis)].dot(normal) / rate, 1.0),
+    }
   })
 }

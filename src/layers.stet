@@ -92,7 +92,7 @@ fn Probe.measure(self, point: Vector, sheets: [Sheet]) -> F64? {
   @thickness(run)
 }
 
-fn Probe.thickness(self, run: Run) -> F64 { max(@sheet.thickness, run.length()) }
+fn Probe.thickness(self, run: Run) -> F64 { max(@sheet.thickness, run.length() * @sheet.taper) }
 
 // Whether the run comes to a face of a much thicker sheet that lies at a slant to this one. That's
 // where the layer ends, at the surface, a cut or a seam, and it may be feathered there.

@@ -180,3 +180,15 @@ test "layers are flat again once their log is knocked square, so a cut can leave
   expect warning_for(steps, 0.5) == "6 blue 0.30"
   expect warning_for(steps, 0.3) == "none"
 }
+
+test "a roll's thinnest band is the outer one after its first turn, whatever sheets it's made of" {
+  base = each("slab a white 600 x 100 x 8\n", "slab a white 600 x 100 x 2\n" + thicken.repeat(3))
+  steps = "{base}slab b blue 600 x 100 x 8\nstack a b as it\nroll it"
+
+  // The first turn of the sheet reaches 16 mm from the core, and half of that area is white. No
+  // sample lies just where that turn ends, and the next one widens to 7.3 mm.
+  band = 16.0 * (1.0 - F64(0.5).sqrt())
+  expect_thinnest(steps, band, 1.2 * band)
+}
+
+const thicken = "slab more white 600 x 100 x 2\nstack a more as a\n"

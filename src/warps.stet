@@ -33,6 +33,13 @@ pub fn Warp.rates(self, point: Vector, axis: Axis) -> Vector {
   (@undo(point + nudge) - @undo(point - nudge)).scale(1.0 / 2e-7)
 }
 
+// The rates leave out a roll's taper. Multiplying them by this puts it back.
+pub fn Warp.taper(self, point: Vector) -> Vector {
+  :rolled(radius) = self else return vec3(1.0, 1.0, 1.0)
+  winding = winding_at(point, radius)
+  vec3(1.0, max(winding.thinning() / winding.thinning_by_bending(), 1.0), 1.0)
+}
+
 // Shirley and Chiu's concentric map, which takes each square around the center to a circle.
 pub fn square_to_disc(point: Vector) -> Vector {
   if point.x == 0.0 and point.y == 0.0 { return point }
@@ -92,11 +99,17 @@ fn unroll(point: Vector, radius: F64) -> Vector {
   vec3(2.0 * along - 1.0, 1.0 - 2.0 * depth, point.z)
 }
 
+// How many times thinner the clay is than it was in the sheet.
+fn Winding.thinning(self) -> F64 { 2.0 * @distance / (@outer * @outer - @inner * @inner) }
+
 // Bending thins the outer side of a sheet and shortens its inner side. The feathered ends and the
 // core go further, and taper to nothing in every roll, so that's left out.
+fn Winding.thinning_by_bending(self) -> F64 {
+  if @inner == 0.0 { 1.0 } else { max(2.0 * @distance / (@inner + @outer), 0.5) }
+}
+
 fn unrolling_rates(point: Vector, radius: F64, direction: Vector) -> Vector {
-  Winding { distance, inner, outer, .. } = winding_at(point, radius)
-  thinning = max(2.0 * distance / (inner + outer), 0.5)
+  thinning = winding_at(point, radius).thinning_by_bending()
   outward = point.xy().normalize_or_zero()
   vec3(
     outward.cross(direction.xy()) * 2.0 / (pi * radius * thinning),
