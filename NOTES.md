@@ -15,7 +15,7 @@
 
 ## Other rules
 - Slabs count as steps, and colors and slices don't. There's one warning at most.
-- Each piece is sampled at 4,096 fixed points for the warning, so a layer that's a smaller share of it than that may be missed. A layer exactly at the chosen thickness isn't below it.
+- Each piece is sampled at 4,096 fixed points for the warning, so a layer that's a smaller share of it than that may be missed. A flat layer exactly at the chosen thickness isn't below it. A curved one is measured along straight lines, which can be off by a few percent, or a tenth for a thread with corners.
 - A slab's weight is rounded to the nearest gram, which may be 0. A cut shares each color by where 16,384 samples of each part find it, and an odd gram goes to the earlier part.
 - Every side of a piece stays between 0.001 mm and 100 m, a twist is at most 1,000 turns, and a slice leans at most 90 degrees.
 - A log stays round when it's stretched, twisted, cut or joined to other logs by length, or turned so that it still lies along the length. Before any other step it's knocked square, and a cut's places are measured after that.

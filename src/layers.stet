@@ -6,6 +6,7 @@ import ./clay { Clay, FormId }
 import ./sampling
 import ./session { Outcome }
 import ./space { Vector }
+import ./steps { is_workable }
 import ./weights { ColorId }
 
 const samples_per_piece = 4096
@@ -17,6 +18,8 @@ pub data ThinLayer { form: FormId, point: Vector, color: ColorId, thickness: F64
 pub data Warning { step: Size, layer: ThinLayer, limit: F64 }
 
 pub fn first_warning(clay: Clay, outcomes: [Outcome], limit: F64) -> Warning? {
+  require is_workable(limit)
+
   // The step that's named has the layer that's named.
   claim if result is some(warning) {
     warning.step < outcomes.size and any layer in thin_layers(clay, outcomes[warning.step], limit) {
@@ -24,9 +27,23 @@ pub fn first_warning(clay: Clay, outcomes: [Outcome], limit: F64) -> Warning? {
     }
   }
 
-  // No step before it has a thin layer, and with no warning, no step has.
+  // That layer is in one of the step's pieces, and it's below the limit that was asked for.
+  claim if result is some(warning) {
+    outcomes[warning.step].pieces.any(piece => piece.form == warning.layer.form)
+      and warning.layer.thickness < limit
+      and warning.limit == limit
+  }
+
+  // No step before it has a thin layer at any sample, and with no warning, no step has.
   claim every step in 0..(result?.step else outcomes.size) {
-    thin_layers(clay, outcomes[step], limit).is_empty()
+    every piece in outcomes[step].pieces {
+      every index in 0..4096 { sample(clay, piece.form, index, limit) is none }
+    }
+  }
+
+  // However layers are measured, a piece that's thinner than the limit never goes by unwarned.
+  claim every step in 0..(result?.step else outcomes.size) {
+    every piece in outcomes[step].pieces { not has_thin_side(clay.size(piece.form), limit) }
   }
 
   for step, outcome in outcomes {
@@ -37,41 +54,74 @@ pub fn first_warning(clay: Clay, outcomes: [Outcome], limit: F64) -> Warning? {
   none
 }
 
+spec fn has_thin_side(size: Vector, limit: F64) -> Bool {
+  size.x < 0.99999 * limit or size.y < 0.99999 * limit or size.z < 0.99999 * limit
+}
+
 // The samples of a step's pieces that lie in a layer thinner than the limit.
 fn thin_layers(clay: Clay, outcome: Outcome, limit: F64) -> List<ThinLayer> {
+  require is_workable(limit)
+  claim every layer in result {
+    layer.thickness < limit and outcome.pieces.any(piece => piece.form == layer.form)
+  }
+
+  claim if result.is_empty() {
+    every piece in outcome.pieces {
+      not has_thin_side(clay.size(piece.form), limit)
+        and every index in 0..4096 { sample(clay, piece.form, index, limit) is none }
+    }
+  }
+
   var found = List<ThinLayer>()
   for piece in outcome.pieces {
-    outline = clay.shape(piece.form).outline
-    samples = parallel.filled_by(samples_per_piece, index => {
-      thin_layer_at(clay, piece.form, sampling.point(outline, index), limit)
-    })
-
-    found.append(samples.filter_map(sample => sample))
+    samples = parallel.filled_by(samples_per_piece, index => sample(clay, piece.form, index, limit))
+    found.append(samples.filter_map(layer => layer))
   }
 
   found
 }
 
+// The layer at one of a piece's samples, if it's thinner than the limit.
+fn sample(clay: Clay, form: FormId, index: Size, limit: F64) -> ThinLayer? {
+  require is_workable(limit)
+  claim if result is some(layer) { layer.form == form and layer.thickness < limit }
+  claim if has_thin_side(clay.size(form), limit) { result is not none }
+
+  shape = clay.shape(form)
+  point = sampling.point(shape.outline, index)
+
+  // No layer is thicker than the piece that it's in.
+  var thickness = thickness_at(clay, form, point, limit)
+  for side in [shape.size.x, shape.size.y, shape.size.z] {
+    if side < thickness { thickness = side }
+  }
+
+  if not is_below(thickness, limit) { return none }
+  ThinLayer { form, point, color: clay.trace(form, point).color, thickness }
+}
+
 // A layer that's exactly at the limit isn't below it, whichever way the arithmetic has rounded.
 fn is_below(thickness: F64, limit: F64) -> Bool { thickness < limit * (1.0 - 1e-6) }
 
+// The thickness of the layer at a point, or the limit if it isn't below that.
+//
 // The sheets say which ways across a layer are worth measuring. Measuring every way would find
 // short runs of color at the corners of even the boldest pattern.
-fn thin_layer_at(clay: Clay, form: FormId, point: Vector, limit: F64) -> ThinLayer? {
+fn thickness_at(clay: Clay, form: FormId, point: Vector, limit: F64) -> F64 {
+  require is_workable(limit)
+  claim result <= limit
+
   sheets = clay.sheets_at(form, point)
   var suspects = sheets.filter(sheet => is_below(sheet.thickness, limit))
   while suspects.min_by(sheet => sheet.thickness) is some(found) {
     sheet = copy found
     color = clay.trace(form, point).color
     measured = Probe { clay, form, color, sheet, limit }.measure(point, sheets)
-    if measured is some(thickness) and is_below(thickness, limit) {
-      return ThinLayer { form, point, color, thickness }
-    }
-
+    if measured is some(thickness) and is_below(thickness, limit) { return thickness }
     suspects.retain(other => other.normal.dot(sheet.normal).abs() < 0.99)
   }
 
-  none
+  limit
 }
 
 // Measures a color across a thin sheet. The sheets beside it may be the same color, and if it's

@@ -192,3 +192,11 @@ test "a roll's thinnest band is the outer one after its first turn, whatever she
 }
 
 const thicken = "slab more white 600 x 100 x 2\nstack a more as a\n"
+
+test "a log that's drawn out thinner than the limit is itself the thin layer" {
+  steps = "slab it blue 10 x 10 x 10\nround it\nstretch it to {4000.0 / pi}"
+  expect warning_for(steps, 1.001).starts_with("3 blue ")
+
+  // It's 1 mm across, and a probe may stop a sixteenth of that from the middle.
+  expect_thinnest(steps, 0.98, 1.0)
+}

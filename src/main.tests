@@ -91,6 +91,28 @@ test "the warning is in the report, and on its step's picture alone" with scenar
   })
 }
 
+test "the warning's number counts slabs and steps, but not colors, slices or comments"
+    with scenarios {
+  mixed = """
+    color white white
+    slab a white 20 x 20 x 4
+    slice a at 1 2 3
+
+    # The next step has three pieces.
+    color blue blue
+    cut a into a b c
+    slice b
+    flatten b to 0.1
+    flatten a to 0.05
+    """
+  with_recipe(mixed, () => {
+    report = run_command("in").stdout
+    expect report.contains("\nStep 3: flatten b to 0.1\n")
+    expect report.contains("\nWarning: step 3 (line 9) is the first ")
+    expect report.contains("\n  In b, white is down to 0.1 mm.\n")
+  })
+}
+
 test "the warning says which piece the layer is in, and where" with scenarios {
   veined = """
     color white white

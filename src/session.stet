@@ -8,7 +8,7 @@ import ./studio { Studio, new_grams }
 import ./weights { ColorId }
 
 // There's a piece for each of the step's outputs.
-pub data Outcome { step: Step, pieces: List<Piece> }
+pub data Outcome { step: Step, pieces: List<Piece> } where pieces.size == step.outputs.size
 
 // A slice of a piece as it was on the slice's line.
 pub data Look { name: Text, form: FormId, plane: Plane, after_step: Size }
@@ -24,12 +24,21 @@ spec fn slab_grams(instruction: Instruction, color: ColorId) -> Int {
   if instruction is :step(step) { new_grams(step, color) } else { 0 }
 }
 
+spec fn steps_in(instructions: [Instruction]) -> [Step] {
+  instructions.filter_map(instruction => if instruction is :step(step) { step } else { none })
+}
+
 pub fn follow(recipe: Recipe) -> Session {
   // What's left at the end weighs, color by color, just what the slabs did.
   claim if succeeds {
     every color: ColorId {
       result.studio.bench.grams(color) == recipe.instructions.sum(each => slab_grams(each, color))
     }
+  }
+
+  // There's one outcome for each step, in the recipe's order, so its position is the step's number.
+  claim if succeeds {
+    identical(result.outcomes.map(outcome => outcome.step), steps_in(recipe.instructions))
   }
 
   var studio = Studio.new(), outcomes = List<Outcome>(), looks = List<Look>()

@@ -26,6 +26,8 @@ spec fn grams_in(pieces: [Piece], color: ColorId) -> Int {
 
 // Returns the pieces that the step made, one for each of its outputs.
 pub fn Studio.perform(edit self, step: Step) -> List<Piece> {
+  claim if succeeds { result.size == step.outputs.size }
+
   // Only a slab changes how much of a color is on the bench.
   claim if succeeds {
     every color: ColorId {
