@@ -39,6 +39,11 @@ pub fn Bench.pick_up(edit self, name: Str, line: Int) -> Piece {
     @pieces.has(other) == (other != name and (old @pieces).has(other))
   }
 
+  claim if succeeds { identical(result, (old @pieces)[name]) }
+  claim every other: Text {
+    other == name or identical(@pieces.get(other), (old @pieces).get(other))
+  }
+
   claim if succeeds {
     every color: ColorId {
       @grams(color) == (old self).grams(color) - result.weights.grams(color)
@@ -55,6 +60,11 @@ pub fn Bench.put_down(edit self, name: Str, take piece: Piece) {
   claim succeeds == not (old @pieces).has(name)
   claim every other: Text {
     @pieces.has(other) == (other == name or (old @pieces).has(other))
+  }
+
+  claim if succeeds { identical(@pieces[name], old piece) }
+  claim every other: Text {
+    other == name or identical(@pieces.get(other), (old @pieces).get(other))
   }
 
   claim if succeeds {

@@ -14,6 +14,13 @@ import ./weights { ColorId }
 pub type FormId = index of Clay.forms
 
 pub type Clay { forms: List<Form> = [] }
+  claim every method { @keeps_forms_of(old self) }
+
+// Every form that the earlier clay had still has its id, its shape and its source.
+pub spec fn Clay.keeps_forms_of(self, earlier: Clay) -> Bool {
+  earlier.forms.size <= @forms.size
+    and every at in 0..earlier.forms.size { identical(@forms[at], earlier.forms[at]) }
+}
 
 // A log is round, lies along the length, and has its diameter as its width and its height.
 pub type Outline = block | log

@@ -50,6 +50,27 @@ pub fn Studio.perform(edit self, step: Step) -> List<Piece> {
     }
   }
 
+  // A piece that it didn't use keeps its grams and its form, and no form is ever altered.
+  claim if succeeds {
+    every name, piece in old @bench.pieces {
+      step.inputs.has(name) or identical(@bench.pieces[name], piece)
+    }
+  }
+
+  claim @clay.keeps_forms_of(old @clay)
+
+  // The pieces that it returns are the ones on the bench, under its outputs' names.
+  claim if succeeds {
+    every at, name in step.outputs { identical(@bench.pieces[name], result[at]) }
+  }
+
+  // A piece that's worked by itself keeps its grams.
+  claim if succeeds and step.action is :work(_) {
+    identical(result[0].weights, (old @bench).pieces[step.inputs[0]].weights)
+  }
+
+  claim if fails Mistake(mistake) { mistake.line == step.line }
+
   used = pick_up_all(edit @bench, step.inputs, step.line) catch e {
     fail name_mistake(step.line, e)
   }
@@ -64,6 +85,8 @@ pub fn Studio.locate(self, slice: Slice) -> (FormId, Plane) {
   claim if succeeds {
     @bench.pieces.has(slice.piece) and result.0 == @bench.pieces[slice.piece].form
   }
+
+  claim if fails Mistake(mistake) { mistake.line == slice.line }
 
   piece = @bench.look_at(slice.piece) catch e { fail name_mistake(slice.line, e) }
   extent = slice.axis.of(@clay.size(piece.form))
@@ -105,6 +128,14 @@ fn pick_up_all(edit bench: Bench, names: [Text], line: Int) -> List<Piece> {
     }
   }
 
+  claim if succeeds {
+    every at, name in names { identical((old bench).pieces.get(name), result[at]) }
+  }
+
+  claim every name: Text {
+    names.has(name) or identical(bench.pieces.get(name), (old bench).pieces.get(name))
+  }
+
   var pieces = List<Piece>()
   for name in names { pieces.push(bench.pick_up(name, line)) }
   pieces
@@ -122,6 +153,14 @@ fn put_down_all(edit bench: Bench, names: [Text], pieces: [Piece]) {
     every name: Text {
       bench.pieces.has(name) == ((old bench).pieces.has(name) or names.has(name))
     }
+  }
+
+  claim if succeeds {
+    every at, name in names { identical(bench.pieces.get(name), pieces[at]) }
+  }
+
+  claim if succeeds {
+    every name, piece in old bench.pieces { identical(bench.pieces.get(name), piece) }
   }
 
   for at, name in names { bench.put_down(name, pieces[at]) }
