@@ -29,6 +29,11 @@ Options is cli.Cli {
 
 type Failure = in_recipe(Mistake) | read_failed(io.Error) | write_failed(io.Error)
 
+// Nothing is saved or printed until the whole recipe has been followed without a mistake.
+claim before save_pictures(_, _, _, _) { session.follow returned _ }
+claim before io.with_stdout(_) { session.follow returned _ }
+claim never uses files except [io.read_text, save_pictures]
+
 fn save_pictures(followed: Session, warning: Warning?, folder: Path, options: Options) {
   io.make_folders(folder)
   gallery.each_file(
