@@ -124,9 +124,9 @@ pub fn Clay.portion(edit self, piece: FormId, axis: Axis, from: F64, to: F64) ->
 pub type Spread = both_ways | keeping_width | keeping_length
 
 pub fn Clay.flatten(edit self, piece: FormId, height: F64, spread: Spread) -> FormId {
-  size = @size(piece)
   block = @as_block(piece)
-  footprint = @shape(piece).volume() / height
+  size = @size(block)
+  footprint = @shape(block).volume() / height
   width = match spread {
     :both_ways => (footprint * size.x / size.z).sqrt()
     :keeping_width => size.x

@@ -6,19 +6,29 @@ import vectors { vec3 }
 import ./recipe
 
 // Both lists go width, height, length. The speck is measured from the piece's middle.
-data Model { is_log: Bool, size: [F64; 3], speck: [F64; 3] }
+data Model { is_log: Bool, size: [F64; 3], speck: [F64; 3], thinnest_part: F64 = 1.0 }
 
 type Way = width | height | length
 type Amount = Int where 1 <= it <= 9
 
+type Keeping = neither | width | length
+
+// Another piece for a join, which is rounded first if it's a log. Its sides are in centimeters.
+data Other { is_log: Bool, sides: (Amount, Amount, Amount) }
+type Others = List<Other> where 1 <= it.size <= 3
+
 type Move =
   | add_slab(Way, thickness: Amount, goes_first: Bool)
+  | join(Way, Others, place_in_row: Amount)
   | trim(Way, tenths: Amount)
-  | flatten(Amount)
+  | cut_evenly(Way, knives: Amount)
+  | cut_twice(Way, first: Amount, second: Amount)
+  | flatten(Amount, Keeping)
   | stretch(Amount)
   | roll
   | twist(Amount)
-  | turn(Way)
+  | turn(Way, quarters: Amount)
+  | flip
   | square
   | round
 
@@ -26,6 +36,11 @@ type Moves = List<Move> where it.size <= 7
 
 fn Model.volume(self) -> F64 {
   @size[0] * @size[1] * @size[2] * if @is_log { pi / 4.0 } else { 1.0 }
+}
+
+// Whether every side so far is within NOTES.md's limits, give or take rounding.
+fn Model.is_allowed(self) -> Bool {
+  @thinnest_part > 0.000_999_999_9 and @size.all(side => 0.000_999_999_9 < side < 100_000.01)
 }
 
 fn Model.press(edit self, size: [F64; 3]) {
@@ -37,6 +52,7 @@ fn Model.become(edit self, is_log: Bool, x: F64, y: F64) {
   area = @volume() / @size[2]
   side = if is_log { (4.0 * area / pi).sqrt() } else { area.sqrt() }
   self = Model {
+    ..self,
     is_log,
     size: [side, side, @size[2]],
     speck: [x * side / 2.0, y * side / 2.0, @speck[2]],
@@ -112,8 +128,12 @@ fn Model.twist(edit self, degrees: F64) {
   }
 }
 
-fn Model.turn(edit self, way: Way) {
-  if way != :length { @knock_square() }
+fn Model.turn(edit self, way: Way, quarters: Int) {
+  if way != :length and quarters % 2 == 1 { @knock_square() }
+  for _ in 0..quarters { @quarter_turn(way) }
+}
+
+fn Model.quarter_turn(edit self, way: Way) {
   [w, h, l] = @size
   [x, y, z] = @speck
   match way {
@@ -121,6 +141,61 @@ fn Model.turn(edit self, way: Way) {
     :width => (@size, @speck) = ([w, l, h], [x, -z, y])   // The top goes to the back.
     :height => (@size, @speck) = ([l, h, w], [z, y, -x])  // The back goes to the right.
   }
+}
+
+fn Model.flatten(edit self, height: F64, keeping: Keeping) {
+  @knock_square()
+  [width, was_high, length] = copy @size
+  spread = was_high / height
+  @press(match keeping {
+    :neither => [width * spread.sqrt(), height, length * spread.sqrt()]
+    :width => [width, height, length * spread]
+    :length => [width * spread, height, length]
+  })
+}
+
+// Puts this piece at a place in a row of others, and presses them all to fit the first.
+fn Model.join(edit self, way: Way, others: [Model], place: Int) {
+  i = Int(way)
+  var row = copy others
+  row.insert(place, self)
+  if way != :length or row.any(piece => not piece.is_log) {
+    for edit piece in row { piece.knock_square() }
+  }
+
+  first = copy row[0]
+  face = first.volume() / first.size[i]
+  for edit piece in row {
+    var size = copy first.size
+    size[i] = piece.volume() / face
+    piece.press(size)
+  }
+
+  depths = row.map(piece => piece.size[i])
+  self = row[place]
+  @speck[i] += (depths[..place].sum() - depths[place + 1..].sum()) / 2.0
+  @size[i] = depths.sum()
+}
+
+// Keeps the part that has the speck, and returns the start of the recipe's line. The knives are at
+// these shares of the way across.
+fn Model.cut(edit self, way: Way, knives: [F64], number: Int) -> Text {
+  i = Int(way)
+  edges = ([0.0] + knives + [1.0]).map(share => (share - 0.5) * @size[i])
+  for at in 1..edges.size {
+    @thinnest_part = min(@thinnest_part, edges[at] - edges[at - 1])
+  }
+
+  kept = edges.count(edge => edge <= @speck[i]) - 1
+  (low, high) = (edges[kept], edges[kept + 1])
+  (@size[i], @speck[i]) = (high - low, @speck[i] - (low + high) / 2.0)
+  names =
+    List.filled_by(knives.size + 1, at => if at == kept { "it" } else { "scrap{number}-{at}" })
+  "cut it into {names.join(" ")} by {way.name}"
+}
+
+fn Model.face_knife(edit self, way: Way) {
+  if way != :length { @knock_square() }
 }
 
 // Makes the move, and returns the recipe's line for it.
@@ -135,20 +210,43 @@ fn Model.make(edit self, move: Move, number: Int) -> Text {
       names = if goes_first { "new it" } else { "it new" }
       "slab new blue {slab[0]} x {slab[2]} x {slab[1]}\njoin {names} as it by {way.name}"
     }
-    :trim(way, tenths) => {
-      if way != :length { @knock_square() }
-      i = Int(way)
-      knife = (F64(tenths) / 10.0 - 0.5) * @size[i]
-      is_first = @speck[i] < knife
-      (low, high) = if is_first { (-@size[i] / 2.0, knife) } else { (knife, @size[i] / 2.0) }
-      (@size[i], @speck[i]) = (high - low, @speck[i] - (low + high) / 2.0)
-      names = if is_first { "it scrap{number}" } else { "scrap{number} it" }
-      "cut it into {names} by {way.name} at {tenths * 10}%"
+    :join(way, others, place_in_row) => {
+      var lines = "", names = List<Text>(), pieces = List<Model>()
+      for at, other in others {
+        size = [10.0 * F64(other.sides.0), 10.0 * F64(other.sides.1), 10.0 * F64(other.sides.2)]
+        var piece = Model { is_log: false, size, speck: [1.0; 3] }
+        lines.add("slab new{at} blue {size[0]} x {size[2]} x {size[1]}\n")
+        if other.is_log {
+          piece.round()
+          lines.add("round new{at}\n")
+        }
+
+        names.push("new{at}")
+        pieces.push(piece)
+      }
+
+      place = place_in_row % (others.size + 1)
+      names.insert(place, "it")
+      @join(way, pieces, place)
+      "{lines}join {names.join(" ")} as it by {way.name}"
     }
-    :flatten(height) => {
-      @knock_square()
-      @press([@size[0] * @size[1] / F64(height), F64(height), @size[2]])
-      "flatten it to {height} keeping length"
+    :trim(way, tenths) => {
+      @face_knife(way)
+      "{@cut(way, [F64(tenths) / 10.0], number)} at {tenths * 10}%"
+    }
+    :cut_evenly(way, knives) => {
+      @face_knife(way)
+      @cut(way, List.filled_by(knives, at => F64(at + 1) / F64(knives + 1)), number)
+    }
+    :cut_twice(way, first, second) => {
+      @face_knife(way)
+      extent = @size[Int(way)]
+      knives = [F64(first) / 20.0, F64(second + 10) / 20.0]
+      "{@cut(way, knives, number)} at {knives[0] * extent} {knives[1] * extent}"
+    }
+    :flatten(height, keeping) => {
+      @flatten(F64(height), keeping)
+      "flatten it to {height}{if keeping == :neither { "" } else { " keeping {keeping.name}" }}"
     }
     :stretch(tens) => {
       length = 10.0 * F64(tens)
@@ -164,9 +262,13 @@ fn Model.make(edit self, move: Move, number: Int) -> Text {
       @twist(F64(amount * 100 - 450))
       "twist it {amount * 100 - 450}"
     }
-    :turn(way) => {
-      @turn(way)
-      "turn it 90 about {way.name}"
+    :turn(way, quarters) => {
+      @turn(way, quarters)
+      "turn it {90 * quarters} about {way.name}"
+    }
+    :flip => {
+      @speck = [-@speck[0], -@speck[1], @speck[2]]
+      "flip it"
     }
     :square => {
       @knock_square()
@@ -180,12 +282,23 @@ fn Model.make(edit self, move: Move, number: Int) -> Text {
   }
 }
 
+fn refused_line(text: Str) -> Int? {
+  _ = follow(recipe.parse(text)) catch mistake { return mistake.line }
+  none
+}
+
 fn expect_round_trip(moves: [Move], place: (Amount, Amount, Amount)) {
   start = vec3(F64(place.0) - 5.13, F64(place.1) - 4.79, F64(place.2) - 5.07).scale(0.2)
   speck = [start.x * 40.0, start.y * 4.0, start.z * 25.0]
   var model = Model { is_log: false, size: [80.0, 8.0, 50.0], speck }
   var text = "color white white\ncolor blue blue\nslab it white 80 x 50 x 8\n"
-  for number, move in moves { text.add("{model.make(move, number)}\n") }
+  for number, move in moves {
+    text.add("{model.make(move, number)}\n")
+    if not model.is_allowed() {
+      expect refused_line(text) == text.count("\n")
+      return
+    }
+  }
 
   session = follow(recipe.parse(text))
   piece = session.studio.bench.look_at("it")
@@ -219,20 +332,44 @@ test "a speck that's carried forward is traced back to where it began" (
 test "so is one that goes through every kind of step" {
   moves: List<Move> = [
     :add_slab(:height, 3, true),
-    :flatten(4),
+    :flatten(4, :length),
     :roll,
     :twist(9),
     :trim(:length, 4),
-    :turn(:width),
+    :turn(:width, 1),
     :add_slab(:width, 5, false),
     :twist(2),
     :round,
     :stretch(9),
     :trim(:height, 6),
     :square,
-    :turn(:height),
-    :turn(:length),
+    :turn(:height, 1),
+    :turn(:length, 1),
   ]
 
   expect_round_trip(moves, (each(1, 6), each(2, 9), each(3, 8)))
+}
+
+test "so is one that's pressed to fit, cut in several and flattened each way, in a block or a log" {
+  log = Other { is_log: true, sides: (2, 3, 4) }
+  block = Other { is_log: false, sides: (7, 1, 2) }
+  way = each(Way.all)
+  move = each(
+    Move.join(way, [log, log], 1),
+    Move.join(way, [block, log], 2),
+    Move.join(way, [log, block, block], 4),
+    Move.cut_evenly(way, 4),
+    Move.cut_twice(way, 3, 2),
+    Move.flatten(3, Keeping.all[Int(way)]),
+    Move.turn(way, 2),
+    Move.turn(way, 3),
+  )
+
+  expect_round_trip([each(Move.flip, Move.roll), move], each((1, 2, 8), (6, 9, 3)))
+}
+
+test "a part can be cut down to a micron, and no further" {
+  to_a_micron = [Move.cut_evenly(:height, 7)] + List.filled(3, Move.cut_evenly(:height, 9))
+  expect_round_trip(to_a_micron, (1, 1, 1))
+  expect_round_trip(to_a_micron + [Move.trim(:height, 5)], (1, 1, 1))
 }

@@ -4,7 +4,7 @@ import ./clay { Clay, FormId }
 import ./scales
 import ./slices { Plane }
 import ./space { Axis, millimeters_text }
-import ./steps { Mistake, Position, Slice, Step, Work, is_workable, workable_sizes }
+import ./steps { Mistake, Position, Slice, Step, Work, is_nearly_workable, workable_sizes }
 import ./weights { ColorId, Weights }
 
 pub type Studio { pub readonly clay: Clay, pub readonly bench: Bench }
@@ -216,7 +216,7 @@ fn cut(edit clay: Clay, piece: FormId, axis: Axis, knives: [Position], line: Int
   ends = knives.map(knife => knife.fraction_of(extent)) + [1.0]
   var parts = List<FormId>(), start = 0.0
   for end in ends {
-    if not is_workable((end - start) * extent) {
+    if not is_nearly_workable((end - start) * extent) {
       message =
         "the cuts have to be in order, and inside the {axis.name} of {millimeters_text(extent)} mm"
       fail Mistake { line, message }
@@ -243,7 +243,7 @@ fn work(edit clay: Clay, piece: FormId, how: Work) -> FormId {
 
 fn check_size(clay: Clay, form: FormId, line: Int) {
   for axis in Axis.all {
-    if not is_workable(axis.of(clay.size(form))) {
+    if not is_nearly_workable(axis.of(clay.size(form))) {
       fail Mistake { line, message: "the piece's {axis.name} would no longer be {workable_sizes}" }
     }
   }
