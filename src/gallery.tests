@@ -1,0 +1,138 @@
+// These go from a recipe's text to a slice's pixels, and ask the models what those should be.
+import vectors { Vec3, vec2, vec3 }
+import ./picture { Picture }
+import ./recipe
+import ./sections { Gaze, Section, unit }
+import ./session
+import ./specks { Model, Move, Other, Way }
+
+fn slice_of(text: Str, resolution: Resolution) -> Picture {
+  slice_card(session.follow(recipe.parse(text)), 0, resolution).picture
+}
+
+fn Picture.pixel(self, column: Int, row: Int) -> Text {
+  at = 3 * (row * @width + column)
+  "#" + @rgb[at..at + 3].map(byte => Int(byte).hex(2)).join("")
+}
+
+// Eight boxes of different shades make a block, whose seams meet off its middle.
+const block_size: Vec3<F64> = vec3(30.0, 20.0, 44.0)
+const seams: Vec3<F64> = vec3(-4.0, 3.0, 7.0)
+
+fn box_shade(is_right: Bool, is_top: Bool, is_back: Bool) -> Text {
+  "#" + [is_right, is_top, is_back].map(is_far => if is_far { "e0" } else { "20" }).join("")
+}
+
+fn eight_boxes() -> Text {
+  var text = ""
+  for (slice, is_back, length) in [("front", false, 29), ("back", true, 15)] {
+    for (row, is_top, height) in [("low", false, 13), ("high", true, 7)] {
+      for (box, is_right, width) in [("left", false, 11), ("right", true, 19)] {
+        text.add("color {slice}{row}{box} {box_shade(is_right, is_top, is_back)}\n")
+        text.add("slab {box} {slice}{row}{box} {width} x {length} x {height}\n")
+      }
+
+      text.add("join left right as {row}\n")
+    }
+
+    text.add("stack low high as {slice}\n")
+  }
+
+  text + "join front back as it by length\n"
+}
+
+// Names the box that a place is in, or the face that it's beyond, and gives the shade there. Each
+// of those regions is convex, so a pixel whose corners are all in one lies wholly in it.
+fn region_of(place: Vec3<F64>) -> (Text, Text) {
+  for way in Way.all {
+    along = place.dot(unit(way))
+    if along.abs() > block_size.dot(unit(way)) / 2.0 + 1e-9 {
+      return ("beyond {way.name} {along > 0.0}", "#869696")
+    }
+  }
+
+  ("inside", box_shade(place.x > seams.x, place.y > seams.y, place.z > seams.z))
+}
+
+type Tenths = Int where 0 <= it <= 10
+type Lean = Int where -6 <= it <= 6
+
+test "every pixel of any slice that lies within one lump has that lump's shade" (
+  way: Way,
+  at: Tenths,
+  tilt: Lean,
+  swing: Lean,
+) {
+  line = "slice it by {way.name} at {10 * at}% tilt {15 * tilt} swing {15 * swing}"
+  drawn = slice_of(eight_boxes() + line, 24)
+  center = unit(way).times(block_size).scale(F64(at) / 10.0 - 0.5)
+  section = Section(block_size, Gaze(way, 15.0 * F64(tilt), 15.0 * F64(swing)), center)
+  pixels = vec2(F64(drawn.width), F64(drawn.height))
+  to_scale = section.span.scale(24.0 / max(section.span.x, section.span.y))
+  expect (pixels - to_scale).max_abs_component() <= 0.501
+
+  var checked = 0
+  for row in 0..drawn.height {
+    for column in 0..drawn.width {
+      regions = [(0.001, 0.001), (0.999, 0.001), (0.001, 0.999), (0.999, 0.999)].map(((x, y)) => {
+        region_of(section.place_at(vec2(F64(column) + x, F64(row) + y).over(pixels)))
+      })
+
+      if regions.all(region => region == regions[0]) {
+        expect drawn.pixel(column, row) == regions[0].1
+        checked += 1
+      }
+    }
+  }
+
+  expect 2 * checked > drawn.width * drawn.height
+}
+
+// These bury a white bead off the middle of a blue block.
+const burial: List<Move> = [
+  :add_slab(:width, 9, true),
+  :add_slab(:width, 5, false),
+  :add_slab(:height, 3, true),
+  :add_slab(:height, 8, false),
+  :add_slab(:length, 7, true),
+  :add_slab(:length, 9, false),
+]
+
+test "the pixel where a speck of a buried bead is carried shows that bead" {
+  log = Other { is_log: true, sides: (2, 2, 1) }
+  block = Other { is_log: false, sides: (3, 1, 2) }
+  moves = each<List<Move>>(
+    [:flatten(7, :length), :roll, :twist(6)],
+    [:twist(3), :turn(:height, 1), :flatten(9, :neither), :flip],
+    [:round, :join(:length, [log, log], 1), :stretch(3), :twist(5), :square],
+    [:join(:height, [block, log], 2), :cut_evenly(:height, 2), :turn(:width, 3)],
+    [:roll, :cut_twice(:length, 3, 7), :flatten(9, :width), :turn(:length, 1)],
+  )
+
+  var model = Model {
+    is_log: false,
+    size: [5.0; 3],
+    speck: [each(-1.1, 1.2), 0.3, each(-1.3, 0.9)],
+  }
+
+  var text = "color white #fff\ncolor blue #00f\nslab it white 5 x 5 x 5\n"
+  for number, move in burial + moves { text.add("{model.make(move, number)}\n") }
+
+  // The slice is placed so that it passes through the speck.
+  (way, tilt, swing) =
+    each((Way.length, 0.0, 0.0), (Way.width, -12.0, 0.0), (Way.height, 7.0, -9.0))
+  gaze = Gaze(way, tilt, swing)
+  size = vec3(model.size[0], model.size[1], model.size[2])
+  speck = vec3(model.speck[0], model.speck[1], model.speck[2])
+  from_middle = speck.dot(gaze.away) / unit(way).dot(gaze.away)
+  distance = from_middle + size.dot(unit(way)) / 2.0
+  drawn = slice_of("{text}slice it by {way.name} at {distance} tilt {tilt} swing {swing}", 80)
+
+  shares = Section(size, gaze, unit(way).scale(from_middle)).shares_of(speck)
+  column = (shares.x * F64(drawn.width)).floor().to_int() else panic("it's in the picture")
+  row = (shares.y * F64(drawn.height)).floor().to_int() else panic("it's in the picture")
+  expect drawn.pixel(column, row) == "#ffffff"
+
+  // The bead is too small for that to be luck.
+  expect 5 * drawn.rgb.chunks(3).filter(rgb => rgb[0] == 255).size < drawn.width * drawn.height
+}
