@@ -3,7 +3,7 @@ import ./bench { Piece }
 import ./clay { Clay, FormId }
 import ./sampling
 import ./space { Vector }
-import ./weights { ColorId, Ratio, Weights }
+import ./weights { ColorId, Weights }
 
 const grams_per_cubic_mm = 0.0019  // moist clay
 
@@ -28,23 +28,9 @@ pub fn weigh_parts(clay: Clay, whole: Weights, parts: [FormId]) -> List<Piece> {
 
   volume = parts.sum(part => clay.shape(part).volume())
   holdings = parts.map(part => holding(clay, part, volume, whole.color_count()))
-  var pieces = List<Piece>(), rest = copy whole
-  for at in 0..parts.size - 1 {
-    // Each part is split off from the rest in turn, so the parts so far and the rest make the
-    // whole.
-    invariant every color: ColorId {
-      pieces.sum(piece => piece.weights.grams(color)) + rest.grams(color) == whole.grams(color)
-    }
-
-    ratios =
-      List.filled_by(whole.color_count(), color => ratio(holdings[at], holdings[at + 1..], color))
-    (near, far) = rest.split(ratios)
-    pieces.push(Piece { form: parts[at], weights: near })
-    rest = far
-  }
-
-  pieces.push(Piece { form: parts[parts.size - 1], weights: rest })
-  pieces
+  amounts = List.filled_by(whole.color_count(), color => amounts_of(color, holdings))
+  weights = whole.split(amounts, parts.size)
+  List.filled_by(parts.size, at => Piece { form: parts[at], weights: weights[at] })
 }
 
 fn holding(clay: Clay, part: FormId, whole_volume: F64, color_count: Size) -> Holding {
@@ -60,11 +46,7 @@ fn holding(clay: Clay, part: FormId, whole_volume: F64, color_count: Size) -> Ho
 }
 
 // A color that's too scarce for any sample to meet is shared by volume.
-fn ratio(near: Holding, beyond: [Holding], color: ColorId) -> Ratio {
-  far = beyond.sum(part => part.by_color[color])
-  if near.by_color[color] + far > 0 {
-    Ratio { near: near.by_color[color], far }
-  } else {
-    Ratio { near: near.room, far: beyond.sum(part => part.room) }
-  }
+fn amounts_of(color: ColorId, holdings: [Holding]) -> List<Size> {
+  is_met = holdings.any(part => part.by_color[color] > 0)
+  holdings.map(part => if is_met { part.by_color[color] } else { part.room })
 }

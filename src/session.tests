@@ -93,3 +93,14 @@ test "a part can be cut down to a micron, and no further" {
   expect_round_trip(to_a_micron, (1, 1, 1))
   expect_round_trip(to_a_micron + [Move.trim(:height, 5)], (1, 1, 1))
 }
+
+// Has the grams of the first two colors in each part that the last step made.
+fn last_parts(text: Str) -> List<(Int, Int)> {
+  outcomes = follow(recipe.parse("color white white\ncolor blue blue\n{text}")).outcomes
+  outcomes[outcomes.size - 1].pieces.map(part => (part.weights.grams(0), part.weights.grams(1)))
+}
+
+test "four equal parts of a roll share its odd grams in turn" {
+  roll = "slab a white 60 x 40 x 9\nslab b blue 60 x 40 x 9\nstack a b as it\nroll it\n"
+  expect last_parts("{roll}cut it into a b c d") == [(11, 10), (10, 11), (10, 10), (10, 10)]
+}

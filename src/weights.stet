@@ -34,29 +34,95 @@ pub fn Weights.plus(self, other: Weights) -> Weights {
   Weights { by_color: List.filled_by(colors, color => @grams(color) + other.grams(color)) }
 }
 
-// How much of a color lies on each side of a cut, in any unit.
-pub data Ratio { near: Size, far: Size } where near + far > 0
-
-// The near side's share of `grams`, to the nearest gram.
-fn Ratio.near_share(self, grams: Size) -> Size {
-  claim result <= grams
-  claim 2 * (result * (@near + @far) - grams * @near).abs() <= @near + @far
-
-  // A side that has none of a color is given none of its weight.
-  claim if @near == 0 { result == 0 }
-  claim if @far == 0 { result == grams }
-
-  whole = i128(@near) + i128(@far)
-  Int((2 * i128(grams) * i128(@near) + whole) / (2 * whole))
-}
-
-// Returns the weights on the near and the far side of a cut. There's a ratio for each color.
-pub fn Weights.split(self, ratios: [Ratio]) -> (Weights, Weights) {
-  claim every color: ColorId {
-    result.0.grams(color) + result.1.grams(color) == @grams(color)
+// Shares the weights among the parts of a cut. `amounts[color][part]` is how much of a color lies
+// in a part, in any unit.
+pub fn Weights.split(self, amounts: [List<Size>], parts: Size) -> List<Weights> {
+  require amounts.size == @color_count()
+  require amounts.all(row => row.size == parts)
+  claim result.size == parts
+  claim every color: ColorId { result.sum(part => part.grams(color)) == @grams(color) }
+  claim every color, row in amounts {
+    every part in 0..parts {
+      is_fair(result[part].grams(color), @grams(color), row[part], row.sum())
+    }
   }
 
-  near = List.filled_by(@by_color.size, color => ratios[color].near_share(@by_color[color]))
-  far: List<Size> = List.filled_by(@by_color.size, color => @by_color[color] - near[color])
-  (Weights { by_color: near }, Weights { by_color: far })
+  var owed = List.filled(parts, 0), shares = List<List<Size>>()
+  for color, grams in @by_color { shares.push(share_out(grams, amounts[color], edit owed)) }
+  List.filled_by(parts, part => Weights { by_color: shares.map(row => row[part]) })
+}
+
+// The share is less than a gram from its exact value. So a part that holds none is given none.
+spec fn is_fair(share: Int, grams: Int, amount: Int, whole: Int) -> Bool {
+  -whole < share * whole - grams * amount < whole
+}
+
+const nanograms_per_gram = 1_000_000_000
+
+// Shares one color. Each part's share is rounded down, and the odd grams go to the parts that
+// rounding has cost the most, counting the earlier colors. `owed` has that cost in nanograms.
+fn share_out(grams: Size, amounts: [Size], edit owed: [Int]) -> List<Size> {
+  require owed.size == amounts.size
+  claim result.size == amounts.size and result.sum() == grams
+  claim every part, share in result { is_fair(share, grams, amounts[part], amounts.sum()) }
+
+  whole = amounts.sum(amount => i128(amount))
+  if whole == 0 { panic("a color lies somewhere") }
+
+  // What each part is short of its exact share, in grams times `whole`.
+  var shares = List<Size>(), shortfalls = List<i128>(), odd_grams: Int = grams
+  for part, amount in amounts {
+    invariant shares.size == part and shortfalls.size == part
+    invariant shares.sum() + odd_grams == grams
+    invariant shares.sum() * whole + shortfalls.sum() == grams * amounts[..part].sum()
+    invariant shortfalls.sum() >= 0
+    invariant every at in 0..part {
+      0 <= shortfalls[at] < whole and shares[at] * whole + shortfalls[at] == grams * amounts[at]
+    }
+
+    exact = i128(grams) * i128(amount)
+    shares.push(Int(exact / whole))
+    shortfalls.push(exact % whole)
+    owed[part] += Int(shortfalls[part] * nanograms_per_gram / whole)
+    odd_grams -= shares[part]
+  }
+
+  prove whole == amounts.sum()
+  prove odd_grams >= 0
+  for given in 0..odd_grams {
+    invariant shares.size == amounts.size and shortfalls.size == amounts.size
+    invariant shares.sum() + odd_grams - given == grams
+    invariant every at in 0..amounts.size {
+      -whole < shortfalls[at] < whole and shares[at] * whole + shortfalls[at] == grams * amounts[at]
+    }
+
+    part = most_owed(owed, shortfalls) else panic("the shortfalls add up to the odd grams")
+    shares[part] += 1
+    shortfalls[part] -= whole
+    owed[part] -= nanograms_per_gram
+  }
+
+  shares
+}
+
+// Of the parts that are short of this color, finds the one that's owed the most, or the earliest.
+fn most_owed(owed: [Int], shortfalls: [i128]) -> Size? {
+  require owed.size == shortfalls.size
+  claim (result is none) == shortfalls.all(shortfall => shortfall <= 0)
+  claim if result is some(chosen) {
+    chosen < owed.size and shortfalls[chosen] > 0 and every part in 0..owed.size {
+      if shortfalls[part] > 0 and part != chosen {
+        owed[part] < owed[chosen] or (owed[part] == owed[chosen] and chosen < part)
+      }
+    }
+  }
+
+  var best: Size? = none
+  for part, shortfall in shortfalls {
+    if shortfall <= 0 { continue }
+    if best is some(earlier) and owed[earlier] >= owed[part] { continue }
+    best = part
+  }
+
+  best
 }
