@@ -1,3 +1,4 @@
+import math { pi }
 import vectors { vec3 }
 import ./recipe
 import ./specks { Amount, Keeping, Model, Move, Moves, Other, Way }
@@ -103,4 +104,52 @@ fn last_parts(text: Str) -> List<(Int, Int)> {
 test "four equal parts of a roll share its odd grams in turn" {
   roll = "slab a white 60 x 40 x 9\nslab b blue 60 x 40 x 9\nstack a b as it\nroll it\n"
   expect last_parts("{roll}cut it into a b c d") == [(11, 10), (10, 11), (10, 10), (10, 10)]
+}
+
+test "a twisted log that's split down its length has each color where the twist took it" {
+  // Each half weighs 760 g. The top half is white for 0 of 180 degrees at the front, and for as
+  // many as the twist at the back, so it's a quarter white after 90 degrees, and half after 180.
+  halves = "slab a white 80 x 125 x 40\nslab b blue 80 x 125 x 40\nstack a b as it\nround it\n"
+  (degrees, white_on_top) = each((0, 0), (90, 190), (-90, 190), (180, 380), (270, 443))
+  [low, high] = last_parts("{halves}twist it {degrees}\nhalve it into a b by height")
+    else panic("there are two halves")
+  expect (high.0 - white_on_top).abs() <= 1 and (low.1 - white_on_top).abs() <= 1
+}
+
+test "each part of a cut gets the grams that the model's specks carry into it" {
+  log = Other { is_log: true, sides: (9, 8, 9) }
+  moves = each<List<Move>>(
+    [:add_slab(:height, 9, false), :roll],
+    [:add_slab(:height, 5, true), :twist(6), :turn(:height, 1)],
+    [:round, :join(:length, [log], 1), :twist(9)],
+    [:join(:width, [log], 1), :flatten(9, :neither), :roll, :turn(:width, 1), :twist(3)],
+  )
+
+  way = each(Way.all)
+  var text = "", specks_by_part = [0; 3], volume = 0.0
+  for index in 0..specks_in_slab {
+    var model = Model { is_log: false, size: [200.0, 20.0, 100.0], speck: spread_speck(index) }
+    text = "slab it white 200 x 100 x 20\n"
+    for number, move in moves { text.add("{model.make(move, number)}\n") }
+    model.face_knife(way)
+    share = model.speck[Int(way)] / model.size[Int(way)] + 0.5
+    specks_by_part[[0.15, 0.6].count(knife => knife <= share)] += 1
+    volume = model.size[0] * model.size[1] * model.size[2]
+      * if model.is_log { pi / 4.0 } else { 1.0 }
+  }
+
+  // The white slab weighs 760 g, and counting specks is good to a hundredth of that.
+  for at, (white, blue) in last_parts("{text}cut it into a b c by {way.name} at 15% 60%") {
+    expect F64(white).is_near(760.0 * F64(specks_by_part[at]) / F64(specks_in_slab), 7.6)
+    expect F64(white + blue).is_near(volume * 0.0019 * [0.15, 0.45, 0.4][at], 3.0)
+  }
+}
+
+const specks_in_slab = 4000
+
+// Spreads the specks evenly through the white slab.
+fn spread_speck(index: Int) -> [F64; 3] {
+  travel = vec3(0.819_172_513, 0.671_043_607, 0.549_700_478).scale(F64(index) + 0.5)
+  place = travel.map(far => far - far.floor() - 0.5).times(vec3(200.0, 20.0, 100.0))
+  [place.x, place.y, place.z]
 }

@@ -192,7 +192,7 @@ fn Model.cut(edit self, way: Way, knives: [F64], number: Int) -> Text {
   "cut it into {names.join(" ")} by {way.name}"
 }
 
-fn Model.face_knife(edit self, way: Way) {
+pub fn Model.face_knife(edit self, way: Way) {
   if way != :length { @knock_square() }
 }
 
