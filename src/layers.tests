@@ -1,6 +1,9 @@
 import math { pi }
+import random
+import vectors { vec3 }
 import ./recipe
 import ./session
+import ./specks { Model, Move }
 
 // The step's number, and the thin layer's color and thickness.
 fn warning_for(steps: Str, limit: F64) -> Text {
@@ -199,4 +202,74 @@ test "a log that's drawn out thinner than the limit is itself the thin layer" {
 
   // It's 1 mm across, and a probe may stop a sixteenth of that from the middle.
   expect_thinnest(steps, 0.98, 1.0)
+}
+
+type FewMoves = List<Move> where it.size <= 4
+
+// Makes the moves on a piece named "it", which the steps have left 30 x 100 x 30. The pieces that
+// are joined to it are blue.
+fn worked(steps: Str, moves: [Move]) -> (Clay, FormId) {
+  var model = Model { is_log: false, size: [30.0, 30.0, 100.0], speck: [1.137, 2.319, 3.713] }
+  var text = "color white white\ncolor blue blue\n{steps}"
+  for number, move in moves {
+    line = model.make(move, number)
+    if not model.is_allowed() { break }
+    text.add("{line}\n")
+  }
+
+  studio = session.follow(recipe.parse(text)).studio
+  (studio.clay, studio.bench.look_at("it").form)
+}
+
+// Whatever seams and bends it has, clay of one color is as thick as its piece's thinnest side.
+test "a piece of one color is never measured thinner than it is" (moves: FewMoves) {
+  (clay, form) = worked("slab it blue 30 x 100 x 30\n", moves)
+  size = clay.size(form)
+  side = min(size.x, min(size.y, size.z))
+  for index in 0..200 {
+    expect sample(clay, form, index, max(0.95 * side, 0.001)) is none
+  }
+}
+
+// Estimates how far a line in a random direction goes between changes of color, with no use of
+// sheets or probes. The surface counts as a change. Through flat layers, that's twice their
+// thickness, and through a cube, which is the least, two thirds of it.
+fn mean_run(clay: Clay, form: FormId) -> F64 {
+  shape = clay.shape(form)
+  var hop = shape.size.max_abs_component(), rng = random.new(1)
+  loop {
+    var changes = 0
+    for index in 0..1000 {
+      (rise, bearing) = (2.0 * rng.float() - 1.0, 2.0 * pi * rng.float())
+      level = (1.0 - rise * rise).sqrt()
+      direction = vec3(level * bearing.cos(), rise, level * bearing.sin())
+      from = sampling.point(shape.outline, index)
+      to = from + direction.over(shape.size).scale(2.0 * hop)
+      if not shape.outline.contains(to)
+          or clay.trace(form, to).color != clay.trace(form, from).color {
+        changes += 1
+      }
+    }
+
+    if changes < 300 { return hop * 1000.0 / F64(changes) }
+    hop /= 2.0
+  }
+}
+
+test "however stripes are worked, a layer is found wherever the color changes often" (
+  moves: FewMoves,
+) {
+  (clay, form) = worked(halves + knead.repeat(3), moves)
+  limit = max(1.6 * mean_run(clay, form), 0.001)
+  var index = 0
+  while index < samples_per_piece and sample(clay, form, index, limit) is none { index += 1 }
+  expect index < samples_per_piece
+}
+
+test "a block that's too stubby to wind has its layers squeezed into the log" {
+  steps = "slab a white 10 x 100 x 15\nslab b blue 10 x 100 x 15\nstack a b as it\nroll it"
+
+  // The white is the outer half of the log's area.
+  ring = (300.0 / pi).sqrt() * (1.0 - F64(0.5).sqrt())
+  expect_thinnest(steps, 0.99 * ring, 1.01 * ring)
 }

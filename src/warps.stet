@@ -37,7 +37,7 @@ pub fn Warp.rates(self, point: Vector, axis: Axis) -> Vector {
 pub fn Warp.taper(self, point: Vector) -> Vector {
   :rolled(radius) = self else return vec3(1.0, 1.0, 1.0)
   winding = winding_at(point, radius)
-  vec3(1.0, max(winding.thinning() / winding.thinning_by_bending(), 1.0), 1.0)
+  vec3(1.0, max(winding.thinning() / winding.thinning_by_bending(radius), 1.0), 1.0)
 }
 
 // Shirley and Chiu's concentric map, which takes each square around the center to a circle.
@@ -102,14 +102,17 @@ fn unroll(point: Vector, radius: F64) -> Vector {
 // How many times thinner the clay is than it was in the sheet.
 fn Winding.thinning(self) -> F64 { 2.0 * @distance / (@outer * @outer - @inner * @inner) }
 
-// Bending thins the outer side of a sheet and shortens its inner side. The feathered ends and the
-// core go further, and taper to nothing in every roll, so that's left out.
-fn Winding.thinning_by_bending(self) -> F64 {
-  if @inner == 0.0 { 1.0 } else { max(2.0 * @distance / (@inner + @outer), 0.5) }
+// Bending thins the outer side of a sheet and shortens its inner side, and a sheet that's thicker
+// than the log's radius is squeezed to fit. The feathered ends and the core go further, and taper
+// to nothing in every roll, so that's left out.
+fn Winding.thinning_by_bending(self, radius: F64) -> F64 {
+  fullest = min(radius, 1.0)
+  bending = if @turns < fullest { 1.0 } else { max(2.0 * @distance / (@inner + @outer), 0.5) }
+  bending / fullest
 }
 
 fn unrolling_rates(point: Vector, radius: F64, direction: Vector) -> Vector {
-  thinning = winding_at(point, radius).thinning_by_bending()
+  thinning = winding_at(point, radius).thinning_by_bending(radius)
   outward = point.xy().normalize_or_zero()
   vec3(
     outward.cross(direction.xy()) * 2.0 / (pi * radius * thinning),
