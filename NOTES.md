@@ -19,7 +19,7 @@
 - Each piece is sampled at 4,096 fixed points for the warning, so a layer that's a smaller share of it than that may be missed. A flat layer exactly at the chosen thickness isn't below it. A curved one is measured along straight lines, which can be off by a few percent, or a tenth for a thread with corners.
 - A slab's weight is rounded to the nearest gram, which may be 0. A cut shares each color by where 16,384 samples of each part find it, or by volume if none does. A color's odd grams go to the parts that rounding has cost the most so far, and in a tie to the earlier part.
 - Every side of a piece stays between 0.001 mm and 100 m, a twist is at most 1,000 turns, and a slice leans at most 90 degrees.
-- A log stays round when it's stretched, twisted, cut or joined to other logs by length, or turned so that it still lies along the length. Before any other step it's knocked square, and a cut's places are measured after that.
+- A log stays round when it's stretched, twisted, cut or joined to other logs by length, or turned so that it still lies along the length. Before any other step it's knocked square, and a cut's places and the width that flattening keeps are measured after that.
 - A new piece can't take the name of one that's still on the bench. `as`, `into`, `by` and `at` can't be names.
 - Pictures replace files of the same name, and nothing else in the folder is touched, so a longer recipe's old pictures stay.
 - Layers finer than a pixel are averaged as light. Pigments aren't mixed, so real kneaded clay may come out darker.

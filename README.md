@@ -61,17 +61,35 @@ flat sides.
 
 Proved, for every recipe that's accepted:
 - No step but a new slab changes how many grams of each color are on the bench, so what's left at
-  the end weighs just what the slabs did. Weighing a slab, and which part of a cut gets which grams,
-  are only tested.
+  the end weighs just what the slabs did. Weighing a slab is only tested.
+- Given how much of a color lies in each part of a cut, every part gets its share to within a gram,
+  and a part with none gets none. Finding those amounts, and who gets the odd grams, are only tested.
 - A step uses only pieces that are on the bench, each of them once, and they're gone afterward. A
   slice too can only be of a piece on the bench.
-- The warning names the first step at which a sample was found to be thin, and there's a warning
-  whenever one was. Measuring the layer at a sample is only tested.
+- A piece that a step doesn't use keeps its grams, its size and the record of how it was made, from
+  which its pattern is traced. A piece that's worked by itself keeps its grams.
+- There's one outcome for each step, in the recipe's order. The warning names the first at which one
+  of a piece's 4,096 samples measures too thin, and there's a warning whenever one does. The layer
+  that it names is in one of that step's pieces, and measures less than the limit.
+- A piece with a side that's thinner than the limit, by more than rounding, always brings the warning
+  at its step or earlier. Measuring the layers inside a piece is only tested, and so is putting the
+  warning into words.
+
+Proved, for a recipe with a mistake: no picture is saved and no report is printed. A step or a slice
+that can't be carried out is blamed on its own line. Counting the lines is only tested.
 
 Only tested:
-- Sizes and tracing, against a separate model that carries a speck forward through random recipes.
+- Sizes and tracing, against a separate model that carries a speck forward through random recipes
+  with every kind of step.
+- A slice's pixels. The model's speck is followed to its pixel in five recipes, and random slices of
+  a block of eight colors are compared, pixel by pixel, with a second model.
+- Measuring a layer, against the known thicknesses of stacks, twists, rings, rolls and threads. In
+  random recipes, plain clay must never measure thinner than its piece, and fine stripes must be
+  found. NOTES.md says what counts as a layer, and how exact the measure is.
+- The grams in each part of a cut, against known amounts in stacks and twists, and against the
+  model's specks in rolled and joined clay.
 - Reading recipes, accepting the good ones, the report's words and the pictures, including that a
   color's area in a slice matches its weight.
 
 Checked at run time: indexes and overflow. Those checks stop the program rather than let it give a
-wrong answer.
+wrong answer. The proofs say nothing about a run that stops in that way.
