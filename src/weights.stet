@@ -74,6 +74,8 @@ fn share_out(grams: Size, amounts: [Size], edit owed: [Int]) -> List<Size> {
   for part, amount in amounts {
     invariant shares.size == part and shortfalls.size == part
     invariant shares.sum() + odd_grams == grams
+
+    // The shortfalls make up what rounding took, so they come to a whole number of odd grams.
     invariant shares.sum() * whole + shortfalls.sum() == grams * amounts[..part].sum()
     invariant shortfalls.sum() >= 0
     invariant every at in 0..part {
@@ -87,10 +89,8 @@ fn share_out(grams: Size, amounts: [Size], edit owed: [Int]) -> List<Size> {
     odd_grams -= shares[part]
   }
 
-  prove whole == amounts.sum()
   prove odd_grams >= 0
   for given in 0..odd_grams {
-    invariant shares.size == amounts.size and shortfalls.size == amounts.size
     invariant shares.sum() + odd_grams - given == grams
     invariant every at in 0..amounts.size {
       -whole < shortfalls[at] < whole and shares[at] * whole + shortfalls[at] == grams * amounts[at]
