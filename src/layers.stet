@@ -87,6 +87,9 @@ fn sample(clay: Clay, form: FormId, index: Size, limit: F64) -> ThinLayer? {
   claim if result is some(layer) { layer.form == form and layer.thickness < limit }
   claim if has_thin_side(clay.size(form), limit) { result is not none }
 
+  spec place = sampling.point(clay.shape(form).outline, index)
+  claim if thickness_at(clay, form, place, limit) < 0.99999 * limit { result is not none }
+
   shape = clay.shape(form)
   point = sampling.point(shape.outline, index)
 
