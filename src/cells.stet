@@ -1,6 +1,5 @@
 // Follows the box of unbroken clay around a point back through the steps, to learn how thin it has
 // been pressed.
-import arrays
 import vectors { vec3 }
 import ./space { Axis, Vector }
 import ./warps { Warp }
@@ -64,19 +63,20 @@ pub fn Cell.undo(edit self, warp: Warp, point: Vector) -> List<Sheet> {
     }
   }
 
-  rates = arrays.map([Axis.width, :height, :length], axis => warp.rates(point, axis))
-  taper = warp.taper(point)
-  @gradients = chained(@gradients, rates)
-  @tapered_gradients = chained(@tapered_gradients, arrays.map(rates, rate => rate.times(taper)))
+  rates = [warp.rates(point, :width), warp.rates(point, :height), warp.rates(point, :length)]
+  @gradients = chained(@gradients, rates, vec3(1.0, 1.0, 1.0))
+  @tapered_gradients = chained(@tapered_gradients, rates, warp.taper(point))
   finished
 }
 
 // The gradients from before a warp, given those from after it and the warp's rates along each axis.
-fn chained(gradients: [Vector; 3], rates: [Vector; 3]) -> [Vector; 3] {
+fn chained(gradients: [Vector; 3], rates: [Vector; 3], taper: Vector) -> [Vector; 3] {
   var before = [Vector.zero(); 3]
   for later in Axis.all {
     for earlier in Axis.all {
-      before[Int(earlier)] += gradients[Int(later)].scale(earlier.of(rates[Int(later)]))
+      before[Int(earlier)] += gradients[Int(later)].scale(
+        earlier.of(rates[Int(later)].times(taper))
+      )
     }
   }
 
