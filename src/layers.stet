@@ -99,12 +99,18 @@ fn sample(clay: Clay, form: FormId, index: Size, limit: F64) -> ThinLayer? {
     if side < thickness { thickness = side }
   }
 
+  // This keeps the proof's reasoning about sides apart from its reasoning about rounding.
+  prove if has_thin_side(shape.size, limit) { thickness < 0.99999 * limit }
   if not is_below(thickness, limit) { return none }
   ThinLayer { form, point, color: clay.trace(form, point).color, thickness }
 }
 
 // A layer that's exactly at the limit isn't below it, whichever way the arithmetic has rounded.
-fn is_below(thickness: F64, limit: F64) -> Bool { thickness < limit * (1.0 - 1e-6) }
+fn is_below(thickness: F64, limit: F64) -> Bool {
+  claim if is_workable(limit) and thickness < 0.99999 * limit { result }
+
+  thickness < limit * (1.0 - 1e-6)
+}
 
 // The thickness of the layer at a point, or the limit if it isn't below that.
 //
