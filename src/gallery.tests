@@ -136,3 +136,26 @@ test "the pixel where a speck of a buried bead is carried shows that bead" {
   // The bead is too small for that to be luck.
   expect 5 * drawn.rgb.chunks(3).filter(rgb => rgb[0] == 255).size < drawn.width * drawn.height
 }
+
+const white_under_blue = """
+  color white #fff
+  color blue #00f
+  slab a white 60 x 60 x 15
+  slab b blue 60 x 60 x 45
+  stack a b as it
+
+  """
+
+fn Picture.shades(self) -> List<Text> {
+  Set.of(List.filled_by(@width * @height, at => @pixel(at % @width, at / @width))).keys()
+}
+
+test "a stack that's cut apart at its seam has no blue on its white part" {
+  steps = "cut it into low high by height at 15\nslice low by height at 100%"
+  expect slice_of(white_under_blue + steps, 12).shades() == ["#ffffff"]
+}
+
+test "a slice along a seam isn't speckled, and shows the clay behind it" {
+  steps = "round it\nsquare it\nslice it by height at 25%"
+  expect slice_of(white_under_blue + steps, 12).shades() == ["#ffffff"]
+}
