@@ -4,7 +4,7 @@ import ./picture { Picture }
 import ./recipe
 import ./sections { Gaze, Section, unit }
 import ./session
-import ./specks { Model, Move, Other, Way }
+import ./specks { Amount, Model, Move, Other, Way }
 
 fn slice_of(text: Str, resolution: Resolution) -> Picture {
   slice_card(session.follow(recipe.parse(text)), 0, resolution).picture
@@ -158,4 +158,74 @@ test "a stack that's cut apart at its seam has no blue on its white part" {
 test "a slice along a seam isn't speckled, and shows the clay behind it" {
   steps = "round it\nsquare it\nslice it by height at 25%"
   expect slice_of(white_under_blue + steps, 12).shades() == ["#ffffff"]
+}
+
+// Ways to work a piece that leave its seams flat, and at the same shares of its sides.
+table Detour  | lines: Str {
+  straight_on | ""
+  drawn_out   | "stretch it to 77\n"
+  rounded     | "round it\nsquare it\n"
+  untwisted   | "twist it 130\ntwist it -130\n"
+  spun        | "turn it 90 about width\nturn it 270 about width\n"
+  rejoined    | "cut it into p q by width at 37.7%\njoin p q as it\n"
+}
+
+type Depths = List<Amount> where 2 <= it.size <= 3
+const primaries: List<Text> = ["#ff0000", "#00ff00", "#0000ff"]
+
+// Joins slabs of the primaries in a row, one at a time, and works the row.
+fn row_of_primaries(way: Way, depths: Depths, detour: Detour) -> Text {
+  var text = ""
+  for at, depth in depths {
+    size = vec3(20.0, 20.0, 20.0) + unit(way).scale(F64(depth - 20))
+    text.add("color c{at} {primaries[at]}\n")
+    text.add("slab {if at == 0 { "it" } else { "new" }} c{at} {size.x} x {size.z} x {size.y}\n")
+    if at > 0 { text.add("join it new as it by {way.name}\n") }
+  }
+
+  text + detour.lines
+}
+
+fn place_after(slabs: Size, depths: Depths) -> Text {
+  "{100.0 * F64(depths[..slabs].sum()) / F64(depths.sum())}%"
+}
+
+test "a part that's cut along its seams shows only its own clay, on every face" (
+  way: Way,
+  depths: Depths,
+  detour: Detour,
+) {
+  parts = List.filled_by(depths.size, at => "part{at}")
+  knives = List.filled_by(depths.size - 1, at => place_after(at + 1, depths))
+  var text = row_of_primaries(way, depths, detour)
+  text.add("cut it into {parts.join(" ")} by {way.name} at {knives.join(" ")}\n")
+  for part in parts {
+    for face in Way.all { text.add("slice {part} by {face.name} at 0% 100%\n") }
+  }
+
+  followed = session.follow(recipe.parse(text))
+  for at, part in parts {
+    for face in 0..6 {
+      expect slice_card(followed, 6 * at + face, 6).picture.shades() == [primaries[at]]
+    }
+
+    // From outside, each pixel is the backdrop, the part's primary in some light, or a mix of
+    // those.
+    form = followed.studio.bench.look_at(part).form
+    outside = views.draw(followed.studio.clay, [form], :width, shades(followed), 12)
+    for index, byte in outside.rgb { expect index % 3 == at or byte <= 0x96 }
+  }
+}
+
+test "a slice along any seam shows just the slab on the far side of it" (
+  way: Way,
+  depths: Depths,
+  detour: Detour,
+) {
+  is_next_farther = Gaze(way, 0.0, 0.0).away.dot(unit(way)) > 0.0
+  for next in 1..depths.size {
+    line = "slice it by {way.name} at {place_after(next, depths)}"
+    expect slice_of(row_of_primaries(way, depths, detour) + line, 6).shades()
+      == [primaries[if is_next_farther { next } else { next - 1 }]]
+  }
 }
