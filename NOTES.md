@@ -22,4 +22,5 @@
 - A log stays round when it's stretched, twisted, cut or joined to other logs by length, or turned so that it still lies along the length. Before any other step it's knocked square, and a cut's places and the width that flattening keeps are measured after that.
 - A new piece can't take the name of one that's still on the bench. `as`, `into`, `by` and `at` can't be names.
 - Pictures replace files of the same name, and nothing else in the folder is touched, so a longer recipe's old pictures stay.
+- A slice that runs exactly along a seam shows the clay on its far side, as you look at it.
 - Layers finer than a pixel are averaged as light. Pigments aren't mixed, so real kneaded clay may come out darker.

@@ -209,7 +209,7 @@ pub fn Clay.trace(self, piece: FormId, start: Vector) -> Origin {
       }
       :cut_from(whole, axis, span) => {
         form = whole
-        point = axis.replaced(point, span.outward(axis.of(point)))
+        point = axis.replaced(point, span.clear_of_knives(span.outward(axis.of(point))))
       }
     }
   }
@@ -236,7 +236,7 @@ pub fn Clay.sheets_at(self, piece: FormId, start: Vector) -> List<Sheet> {
       :cut_from(whole, axis, span) => {
         cell.remap(axis, position => span.outward(position))
         form = whole
-        point = axis.replaced(point, span.outward(axis.of(point)))
+        point = axis.replaced(point, span.clear_of_knives(span.outward(axis.of(point))))
       }
     }
   }
@@ -260,5 +260,13 @@ fn Span.inward(self, position: F64) -> F64 {
   (position - @middle()) / @half_extent() * just_under_one
 }
 
+// A knife may run along a seam, so a cut face is traced from this far inside its own part. It's
+// more than rounding moves a point, and less than half of the thinnest part, which spans 2e-8.
+const knife_clearance = 5e-9
+
 // From the span's own coordinates to a position in the whole piece.
 fn Span.outward(self, position: F64) -> F64 { @middle() + position * @half_extent() }
+
+fn Span.clear_of_knives(self, position: F64) -> F64 {
+  position.clamp(@low + knife_clearance, @high - knife_clearance)
+}

@@ -44,6 +44,10 @@ pub fn Plane.window(self, size: Vector) -> Window {
   Window.around(crossings)
 }
 
+// A plane may lie along a seam, where rounding would pick either side. So a slice shows the clay
+// this far behind it, in the piece's own coordinates, as the face left by a real cut would.
+const depth_shown = 1e-7
+
 pub fn draw(
   clay: Clay,
   form: FormId,
@@ -54,9 +58,12 @@ pub fn draw(
   shape = clay.shape(form)
   frame = plane.frame(shape.size)
   backdrop = picture.light_of(picture.backdrop)
+  away = frame.right.cross(frame.up).times(shape.size).normalize_or_zero()
   picture.paint(plane.window(shape.size), resolution, at => {
     place = frame.origin + frame.right.scale(at.x) + frame.up.scale(at.y)
     point = place.over(shape.size).scale(2.0)
-    if shape.outline.contains(point) { shades[clay.trace(form, point).color] } else { backdrop }
+    if not shape.outline.contains(point) { return backdrop }
+    behind = point + away.scale(depth_shown)
+    shades[clay.trace(form, if shape.outline.contains(behind) { behind } else { point }).color]
   })
 }
