@@ -126,18 +126,21 @@ test "bands keep their thickness where they run out at a cut or a seam" {
   expect_thinnest(halves + steps, 4.5, 5.0)
 }
 
+// Wraps a piece of 30 x 100 x 30 in 5 mm of blue. This takes six steps.
+const frame = """
+  slab a blue 30 x 100 x 5
+  slab b blue 30 x 100 x 5
+  stack a it b as it
+  slab a blue 5 x 100 x 40
+  slab b blue 5 x 100 x 40
+  join a it b as it
+
+  """
+
 test "a rounded frame is a ring, however it's twisted and whatever sheets its core is made of" {
-  frame = """
-    slab a blue 30 x 100 x 5
-    slab b blue 30 x 100 x 5
-    stack a it b as it
-    slab a blue 5 x 100 x 40
-    slab b blue 5 x 100 x 40
-    join a it b as it
-    round it
-    """
   (kneadings, degrees) = each((0, 0), (0, 3600), (4, 0))
-  steps = "slab it white 30 x 100 x 30\n{knead.repeat(kneadings)}{frame}\ntwist it {degrees}"
+  steps =
+    "slab it white 30 x 100 x 30\n{knead.repeat(kneadings)}{frame}round it\ntwist it {degrees}"
 
   // A square of side 40 becomes a circle of the same area, and the frame is an eighth of either.
   ring = 5.0 * (4.0 / pi).sqrt()
@@ -272,4 +275,9 @@ test "a block that's too stubby to wind has its layers squeezed into the log" {
   // The white is the outer half of the log's area.
   ring = (300.0 / pi).sqrt() * (1.0 - F64(0.5).sqrt())
   expect_thinnest(steps, 0.99 * ring, 1.01 * ring)
+}
+
+test "trimming a twisted cane's wrapper down to a skin is warned of" {
+  steps = "slab it white 30 x 100 x 30\n{frame}twist it 360\ncut it into a b by height at 4.9"
+  expect warning_for(steps, 0.2) == "9 blue 0.10"
 }
