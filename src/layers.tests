@@ -281,3 +281,41 @@ test "trimming a twisted cane's wrapper down to a skin is warned of" {
   steps = "slab it white 30 x 100 x 30\n{frame}twist it 360\ncut it into a b by height at 4.9"
   expect warning_for(steps, 0.2) == "9 blue 0.10"
 }
+
+// Ways to bend a framed cane that leave its wrapper even.
+table Bend  | lines: Str {
+  twisted   | "twist it 250\n"
+  wrung     | "twist it -3600\n"
+  rounded   | "round it\n"
+  drawn_out | "stretch it to 170\n"
+  turned    | "turn it 90\n"
+  reversed  | "turn it 180 about height\n"
+  doubled   | "halve it into a b\nflip b\njoin b a as it by length\n"
+}
+
+// Things to do with a trimmed cane that leave its skin as it is.
+table Finish | lines: Str {
+  left_bare  | ""
+  flipped    | "flip it"
+  twisted    | "twist it 100\ntwist it -100"
+  covered    | "slab a white 40 x 100 x 5\nslab b white 40 x 100 x 5\nstack a it b as it"
+}
+
+type Bends = List<Bend> where it.size <= 3
+
+test "an even skin measures just what the knife left, however its cane was bent" (
+  bends: Bends,
+  tenths: Height,
+  is_on_top: Bool,
+  finish: Finish,
+) {
+  skin = F64(tenths) / 10.0
+  trim = if is_on_top {
+    "cut it into it scrap by height at {35.0 + skin}"
+  } else {
+    "cut it into scrap it by height at {5.0 - skin}"
+  }
+
+  cane = "slab it white 30 x 100 x 30\n{frame}{bends.map(bend => bend.lines).join("")}"
+  expect_thinnest("{cane}stretch it to 100\n{trim}\n{finish.lines}", 0.9999 * skin, 1.0001 * skin)
+}
