@@ -1,7 +1,7 @@
 # Notes
 
 ## Open questions about the spec
-- **What is a layer?** It's taken to be a run of one color, so two white sheets that touch are one layer. A roll's feathered ends and its very core taper to nothing however thick the slab was, so that taper doesn't count as thinning. Otherwise every roll would get the warning. Nor does the sliver where a knife, a seam or the surface grazes a curved layer, or the corner of a bold patch.
+- **What is a layer?** It's taken to be a run of one color, so two white sheets that touch are one layer. A roll's feathered ends and its very core taper to nothing however thick the slab was, so that taper doesn't count as thinning. Otherwise every roll would get the warning. Nor does the sliver where a knife, a seam or the surface grazes a curved layer, or the corner of a bold patch. But a skin that's evenly thin, over a patch eight times as wide as it's thick, counts however it was made.
 - **May a used-up piece's name come back?** It may be given to a new piece, so that kneading can halve `dough` and stack the halves as `dough` again. The old piece stays used up.
 - **Does a slice use up its piece?** No. A slice is a look at what a cut there would show. `cut` and `halve` are the real cuts.
 - **Who gets the odd grams when several colors have them?** They go round the parts in turn, from the first, so that equal parts weigh the same to within a gram. Giving every color's odd gram to the first part would make it heavier than its size says, against rule 4.
@@ -15,7 +15,7 @@
 6. A mistake in my recipe is reported with its line, and nothing is written.
 
 ## Other rules
-- Slabs count as steps, and colors and slices don't. There's one warning at most.
+- Slabs count as steps, and colors and slices don't. There's one warning at most. If layers tie for the thinnest, it may name any of them.
 - Each piece is sampled at 4,096 fixed points for the warning, so a layer that's a smaller share of it than that may be missed. A flat layer exactly at the chosen thickness isn't below it. A curved one is measured along straight lines, which can be off by a few percent, or a tenth for a thread with corners.
 - A slab's weight is rounded to the nearest gram, which may be 0. A cut shares each color by where 16,384 samples of each part find it, or by volume if none does. A color's odd grams go to the parts that rounding has cost the most so far, and in a tie to the earlier part.
 - Every side of a piece stays between 0.001 mm and 100 m, a twist is at most 1,000 turns, and a slice leans at most 90 degrees.

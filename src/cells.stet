@@ -13,6 +13,8 @@ pub data Sheet {
   taper: F64,  // how many times thinner than `thickness` it is here, at the end of a roll
 }
 
+pub fn Sheet.distance_to_face(self) -> F64 { min(@depth, @thickness - @depth) }
+
 // The corners are in the coordinates of some earlier piece. There's a gradient for each of those
 // coordinates, which says how it changes with each millimeter moved in the finished piece. In a
 // log, the corners are those that the cell would have if the log were knocked square.

@@ -115,13 +115,14 @@ fn is_below(thickness: F64, limit: F64) -> Bool {
 // The thickness of the layer at a point, or the limit if it isn't below that.
 //
 // The sheets say which ways across a layer are worth measuring. Measuring every way would find
-// short runs of color at the corners of even the boldest pattern.
+// short runs of color at the corners of even the boldest pattern. A thick sheet counts too near one
+// of its faces, since a knife may have left no more of it than that.
 fn thickness_at(clay: Clay, form: FormId, point: Vector, limit: F64) -> F64 {
   require is_workable(limit)
   claim result <= limit
 
   sheets = clay.sheets_at(form, point)
-  var suspects = sheets.filter(sheet => is_below(sheet.thickness, limit))
+  var suspects = sheets.filter(sheet => sheet.distance_to_face() < limit)
   while suspects.min_by(sheet => sheet.thickness) is some(found) {
     sheet = copy found
     color = clay.trace(form, point).color
@@ -133,7 +134,7 @@ fn thickness_at(clay: Clay, form: FormId, point: Vector, limit: F64) -> F64 {
   limit
 }
 
-// Measures a color across a thin sheet. The sheets beside it may be the same color, and if it's
+// Measures a color across a sheet. The sheets beside it may be the same color, and if it's
 // curved, its own thickness is only an estimate.
 data Probe { clay: read Clay, form: FormId, color: ColorId, sheet: Sheet, limit: F64 }
 
@@ -145,10 +146,29 @@ fn Run.length(self) -> F64 { @ahead + @behind }
 // Returns the layer's thickness, or none if it can't be told from this point.
 fn Probe.measure(self, point: Vector, sheets: [Sheet]) -> F64? {
   var run = @run_through(point)
+  if run.length() < @limit and @is_even(run) { return run.length() }
+
+  // An uneven run is a thin layer only if its sheet has been pressed thin.
+  if not is_below(@sheet.thickness, @limit) { return none }
   if sheets.any(other => @is_cut_off(run, other)) { return none }
   while run.length() < @limit { run = @longer_run_beside(run) else break }
 
   @thickness(run)
+}
+
+// Faces that part by less than this for each millimeter along them are parallel.
+const slightest_slant = 1e-4
+
+// Whether the run lies between parallel faces, so that it's no corner and no feathered edge.
+fn Probe.is_even(self, run: Run) -> Bool {
+  // Any closer, and the crest of a curve could pass for flat.
+  shift = 4.0 * run.length()
+  for eighth in 0..8 {
+    other = @run_beside(run, eighth, shift) else return false
+    if (other.length() - run.length()).abs() >= slightest_slant * shift { return false }
+  }
+
+  true
 }
 
 fn Probe.thickness(self, run: Run) -> F64 { max(@sheet.thickness, run.length() * @sheet.taper) }
@@ -157,7 +177,7 @@ fn Probe.thickness(self, run: Run) -> F64 { max(@sheet.thickness, run.length() *
 // where the layer ends, at the surface, a cut or a seam, and it may be feathered there.
 fn Probe.is_cut_off(self, run: Run, other: Sheet) -> Bool {
   thickness = @thickness(run)
-  is_parallel = other.normal.cross(@sheet.normal).length() < 1e-4
+  is_parallel = other.normal.cross(@sheet.normal).length() < slightest_slant
   if is_parallel or other.thickness < 2.0 * thickness { return false }
 
   // The margin allows for a face that curves.
@@ -172,19 +192,23 @@ fn Probe.is_cut_off(self, run: Run, other: Sheet) -> Bool {
 const steepest_taper = 0.1
 
 fn Probe.longer_run_beside(self, run: Run) -> Run? {
-  middle = @moved(run.point, @sheet.normal, (run.ahead - run.behind) / 2.0)
   shift = run.length() / 8.0
-  across = try @sheet.normal.unit_perpendicular()
-  along = across.cross(@sheet.normal)
   for eighth in 0..8 {
-    bearing = tau * F64(eighth) / 8.0
-    beside = @moved(middle, across.scale(bearing.cos()) + along.scale(bearing.sin()), shift)
-    if not @has_color_at(beside) { continue }
-    other = @run_through(beside)
+    other = @run_beside(run, eighth, shift) else continue
     if other.length() > run.length() + steepest_taper * shift { return other }
   }
 
   none
+}
+
+// The run that's `shift` millimeters away on one of eight bearings, if the color goes that far.
+fn Probe.run_beside(self, run: Run, eighth: Int, shift: F64) -> Run? {
+  middle = @moved(run.point, @sheet.normal, (run.ahead - run.behind) / 2.0)
+  across = @sheet.normal.unit_perpendicular() else panic("a sheet's normal has a direction")
+  along = across.cross(@sheet.normal)
+  bearing = tau * F64(eighth) / 8.0
+  beside = @moved(middle, across.scale(bearing.cos()) + along.scale(bearing.sin()), shift)
+  if @has_color_at(beside) { @run_through(beside) } else { none }
 }
 
 fn Probe.run_through(self, point: Vector) -> Run {
@@ -194,10 +218,10 @@ fn Probe.run_through(self, point: Vector) -> Run {
 // How far the color goes in one direction, up to the limit. The strides begin shorter than the
 // sheet is thick, so that they don't jump over a neighbor like it.
 fn Probe.reach(self, point: Vector, direction: Vector) -> F64 {
-  var inside = 0.0, stride = max(@sheet.thickness / 4.0, @limit / 1e4)
+  var inside = 0.0, stride = max(min(@sheet.thickness, @limit) / 4.0, @limit / 1e4)
   while inside < @limit {
     if not @has_color_at(@moved(point, direction, inside + stride)) {
-      for _ in 0..24 {
+      for _ in 0..32 {
         stride /= 2.0
         if @has_color_at(@moved(point, direction, inside + stride)) { inside += stride }
       }

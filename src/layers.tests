@@ -29,8 +29,10 @@ test "sheets of one color that touch are one layer" {
   fold = restack.replace("stack", "flip b\nstack")
   expect warning_for(pair + restack, 3.0) == "6 blue 2.00"
   expect warning_for(pair + fold, 3.0) == "none"
-  expect warning_for(pair + fold + fold, 3.0) == "11 blue 2.00"
   expect warning_for("slab it white 60 x 60 x 12\n" + restack.repeat(5), 1.0) == "none"
+
+  // The two outer whites and the two blues tie for the thinnest.
+  expect warning_for(pair + fold + fold, 3.0) is "11 blue 2.00" | "11 white 2.00"
 }
 
 test "layers that stand on edge thin when they're squeezed from the side" {
