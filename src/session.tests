@@ -153,3 +153,14 @@ fn spread_speck(index: Int) -> [F64; 3] {
   place = travel.map(far => far - far.floor() - 0.5).times(vec3(200.0, 20.0, 100.0))
   [place.x, place.y, place.z]
 }
+
+// Has a line for each slab, after the color's, and then one that joins them all.
+fn row_of_slabs(count: Size, size: Str, way: Way) -> Text {
+  names = List.filled_by(count, at => "s{at}")
+  slabs = names.map(name => "slab {name} white {size}\n")
+  "color white white\n{slabs.join("")}join {names.join(" ")} as it by {way.name}"
+}
+
+test "a stack that's too tall is a mistake, even if it's too heavy to weigh" {
+  expect refused_line(row_of_slabs(38_000, "100000 x 100000 x 100000", :height)) == 38_002
+}
