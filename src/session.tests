@@ -164,3 +164,12 @@ fn row_of_slabs(count: Size, size: Str, way: Way) -> Text {
 test "a stack that's too tall is a mistake, even if it's too heavy to weigh" {
   expect refused_line(row_of_slabs(38_000, "100000 x 100000 x 100000", :height)) == 38_002
 }
+
+test "a row of any slabs is refused on its line just when it's over 100 m" {
+  (way, count) = (each(Way.all), each(2, 3, 40_000))
+  depth = each(0.001, 50_000.0, 100_000.0)
+  var size = [100_000.0; 3]
+  size[Int(way)] = depth
+  expect refused_line(row_of_slabs(count, "{size[0]} x {size[2]} x {size[1]}", way))
+    == if F64(count) * depth > 100_000.0 { count + 2 } else { none }
+}
