@@ -188,9 +188,13 @@ fn make(edit clay: Clay, step: Step, used: [Piece]) -> List<Piece> {
     :slab(color, size, grams) => [
       Piece { form: clay.slab(color, size), weights: Weights.of(color, grams) },
     ]
-    :join(axis) => [
-      Piece { form: clay.join(used.map(piece => piece.form), axis), weights: combined(used) },
-    ]
+    :join(axis) => {
+      form = clay.join(used.map(piece => piece.form), axis)
+
+      // This can't wait, since the grams of a row that's too big might overflow.
+      check_size(clay, form, step.line)
+      [Piece { form, weights: combined(used) }]
+    }
     :cut(axis, knives) => {
       parts = cut(edit clay, used[0].form, axis, knives, step.line)
       scales.weigh_parts(clay, used[0].weights, parts)
