@@ -173,3 +173,13 @@ test "a row of any slabs is refused on its line just when it's over 100 m" {
   expect refused_line(row_of_slabs(count, "{size[0]} x {size[2]} x {size[1]}", way))
     == if F64(count) * depth > 100_000.0 { count + 2 } else { none }
 }
+
+fn complaint(text: Str) -> Text {
+  _ = follow(recipe.parse("color white white\n{text}")) catch mistake { return mistake.message }
+  "none"
+}
+
+test "a slice at 66.7 mm isn't told to be inside 66.7 mm" {
+  expect complaint("slab it white 9 x 200 x 9\ncut it into a b c\nslice a at 66.7")
+    == "the slice has to be inside the length of 66.6 mm"
+}
