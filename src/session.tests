@@ -183,3 +183,13 @@ test "a slice at 66.7 mm isn't told to be inside 66.7 mm" {
   expect complaint("slab it white 9 x 200 x 9\ncut it into a b c\nslice a at 66.7")
     == "the slice has to be inside the length of 66.6 mm"
 }
+
+type Hundredths = Int where 10 <= it <= 9999
+
+test "a place that's inside the length which a refusal names is accepted" (length: Hundredths) {
+  start = "slab it white 9 x {F64(length) / 100.0} x 9\n{each("slice it", "cut it into a b")} at"
+  [named] = complaint("{start} 100").words().filter_map(word => word.to_float())
+    else panic("it names one length")
+  expect complaint("{start} {named - 0.002}") == "none"
+  expect complaint("{start} {named + 0.1}") != "none"
+}
