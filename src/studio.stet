@@ -3,7 +3,7 @@ import ./bench { Bench, NameError, Piece }
 import ./clay { Clay, FormId }
 import ./scales
 import ./slices { Plane }
-import ./space { Axis, millimeters_text }
+import ./space { Axis, millimeters_text_rounded_down }
 import ./steps { Mistake, Position, Slice, Step, Work, is_nearly_workable, workable_sizes }
 import ./weights { ColorId, Weights }
 
@@ -94,7 +94,7 @@ pub fn Studio.locate(self, slice: Slice) -> (FormId, Plane) {
 
   // Rounding can leave a piece a hair short of the size that the potter knows it has.
   if not 0.0 <= fraction <= 1.0 + 1e-9 {
-    message = "the slice has to be inside the {slice.axis.name} of {millimeters_text(extent)} mm"
+    message = "the slice has to be inside {room_text(slice.axis, extent)}"
     fail Mistake { line: slice.line, message }
   }
 
@@ -176,6 +176,11 @@ fn name_mistake(line: Int, error: NameError) -> Mistake {
   Mistake { line, message }
 }
 
+// It's rounded down, so that any place within it is in the piece.
+fn room_text(axis: Axis, extent: F64) -> Text {
+  "the {axis.name} of {millimeters_text_rounded_down(extent)} mm"
+}
+
 fn make(edit clay: Clay, step: Step, used: [Piece]) -> List<Piece> {
   require used.size == step.inputs.size
   claim if succeeds {
@@ -221,8 +226,7 @@ fn cut(edit clay: Clay, piece: FormId, axis: Axis, knives: [Position], line: Int
   var parts = List<FormId>(), start = 0.0
   for end in ends {
     if not is_nearly_workable((end - start) * extent) {
-      message =
-        "the cuts have to be in order, and inside the {axis.name} of {millimeters_text(extent)} mm"
+      message = "the cuts have to be in order, and inside {room_text(axis, extent)}"
       fail Mistake { line, message }
     }
 
