@@ -33,6 +33,7 @@ type Failure = in_recipe(Mistake) | read_failed(io.Error) | write_failed(io.Erro
 claim before save_pictures(_, _, _, _) { session.follow returned _ }
 claim before io.with_stdout(_) { session.follow returned _ }
 claim never uses files except [io.read_text, save_pictures]
+claim never uses Stdout except [io.with_stdout, cli.read, cli.report]
 
 fn save_pictures(followed: Session, warning: Warning?, folder: Path, options: Options) {
   io.make_folders(folder)
