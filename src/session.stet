@@ -3,7 +3,7 @@ import ./bench { Piece }
 import ./clay { FormId }
 import ./recipe { ClayColor, Recipe }
 import ./slices { Plane }
-import ./steps { Instruction, Step }
+import ./steps { Instruction, Mistake, Step }
 import ./studio { Studio, new_grams }
 import ./weights { ColorId }
 
@@ -28,6 +28,14 @@ spec fn steps_in(instructions: [Instruction]) -> [Step] {
   instructions.filter_map(instruction => if instruction is :step(step) { step } else { none })
 }
 
+spec fn sliced_names(instructions: [Instruction]) -> [Text] {
+  instructions.filter_map(instruction => if instruction is :slice(slice) {
+    slice.piece
+  } else {
+    none
+  })
+}
+
 pub fn follow(recipe: Recipe) -> Session {
   // What's left at the end weighs, color by color, just what the slabs did.
   claim if succeeds {
@@ -39,6 +47,17 @@ pub fn follow(recipe: Recipe) -> Session {
   // There's one outcome for each step, in the recipe's order, so its position is the step's number.
   claim if succeeds {
     identical(result.outcomes.map(outcome => outcome.step), steps_in(recipe.instructions))
+  }
+
+  // No slice is passed over either.
+  claim if succeeds {
+    result.looks.map(look => look.name) == sliced_names(recipe.instructions)
+  }
+
+  // A mistake is blamed on the line of the step or the slice that couldn't be carried out.
+  claim if fails Mistake(mistake) {
+    (any Studio.perform(_, step) failed _ { step.line == mistake.line })
+      or any Studio.locate(_, slice) failed _ { slice.line == mistake.line }
   }
 
   var studio = Studio.new(), outcomes = List<Outcome>(), looks = List<Look>()
