@@ -34,6 +34,13 @@ pub fn first_warning(clay: Clay, outcomes: [Outcome], limit: F64) -> Warning? {
       and warning.limit == limit
   }
 
+  // It's what one of that step's samples found.
+  claim if result is some(warning) {
+    any index in 0..4096 {
+      identical(sample(clay, warning.layer.form, index, limit), warning.layer)
+    }
+  }
+
   // No step before it has a thin layer at any sample, and with no warning, no step has.
   claim every step in 0..(result?.step else outcomes.size) {
     every piece in outcomes[step].pieces {
@@ -54,6 +61,10 @@ pub fn first_warning(clay: Clay, outcomes: [Outcome], limit: F64) -> Warning? {
   none
 }
 
+spec fn has_side(size: Vector, side: F64) -> Bool {
+  size.x == side or size.y == side or size.z == side
+}
+
 spec fn has_thin_side(size: Vector, limit: F64) -> Bool {
   size.x < 0.99999 * limit or size.y < 0.99999 * limit or size.z < 0.99999 * limit
 }
@@ -63,6 +74,10 @@ fn thin_layers(clay: Clay, outcome: Outcome, limit: F64) -> List<ThinLayer> {
   require is_workable(limit)
   claim every layer in result {
     layer.thickness < limit and outcome.pieces.any(piece => piece.form == layer.form)
+  }
+
+  claim every layer in result {
+    any index in 0..4096 { identical(sample(clay, layer.form, index, limit), layer) }
   }
 
   claim if result.is_empty() {
@@ -89,6 +104,13 @@ fn sample(clay: Clay, form: FormId, index: Size, limit: F64) -> ThinLayer? {
 
   spec place = sampling.point(clay.shape(form).outline, index)
   claim if thickness_at(clay, form, place, limit) < 0.99999 * limit { result is not none }
+
+  // The thickness isn't made up. It's what was measured at this sample, or a side of the piece.
+  claim if result is some(layer) {
+    identical(layer.point, place)
+      and (layer.thickness == thickness_at(clay, form, place, limit)
+        or has_side(clay.size(form), layer.thickness))
+  }
 
   shape = clay.shape(form)
   point = sampling.point(shape.outline, index)
