@@ -3,7 +3,7 @@ import random
 import vectors { vec3 }
 import ./recipe
 import ./session
-import ./specks { Model, Move }
+import ./specks { Model, Move, Other, Way }
 
 // The step's number, and the thin layer's color and thickness.
 fn warning_for(steps: Str, limit: F64) -> Text {
@@ -227,13 +227,24 @@ fn worked(steps: Str, moves: [Move]) -> (Clay, FormId) {
 }
 
 // Whatever seams and bends it has, clay of one color is as thick as its piece's thinnest side.
-test "a piece of one color is never measured thinner than it is" (moves: FewMoves) {
+fn expect_no_layers(moves: [Move]) {
   (clay, form) = worked("slab it blue 30 x 100 x 30\n", moves)
   size = clay.size(form)
   side = min(size.x, min(size.y, size.z))
   for index in 0..200 {
     expect sample(clay, form, index, max(0.95 * side, 0.001)) is none
   }
+}
+
+test "a piece of one color is never measured thinner than it is" (moves: FewMoves) {
+  expect_no_layers(moves)
+}
+
+test "nor is one that's pressed together from logs and blocks" {
+  log = Other { is_log: true, sides: (2, 3, 4) }
+  block = Other { is_log: false, sides: (7, 1, 2) }
+  join = Move.join(each(Way.all), [log, each(log, block)], 1)
+  expect_no_layers([:roll, join, each(Move.flip, Move.twist(9))])
 }
 
 // Estimates how far a line in a random direction goes between changes of color, with no use of
