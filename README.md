@@ -63,29 +63,33 @@ Proved, for every recipe that's accepted:
 - No step but a new slab changes how many grams of each color are on the bench, so what's left at
   the end weighs just what the slabs did. Weighing a slab is only tested.
 - Given how much of a color lies in each part of a cut, every part gets its share to within a gram,
-  and a part with none gets none. Finding those amounts, and who gets the odd grams, are only tested.
+  and a part with none gets none. Finding those amounts, who gets the odd grams, and handing the
+  shares to the parts are only tested.
 - A step uses only pieces that are on the bench, each of them once, and they're gone afterward. A
   slice too can only be of a piece on the bench.
 - A piece that a step doesn't use keeps its grams, its size and the record of how it was made, from
   which its pattern is traced. A piece that's worked by itself keeps its grams.
 - There's one outcome for each step, in the recipe's order. The warning names the first at which one
   of a piece's 4,096 samples measures too thin, and there's a warning whenever one does. The layer
-  that it names is in one of that step's pieces, and measures less than the limit.
+  that it names is at a sample of one of that step's pieces. Its thickness is what was measured
+  there, or a side of that piece, and is less than the limit.
 - A piece with a side that's thinner than the limit, by more than rounding, always brings the warning
-  at its step or earlier. Measuring the layers inside a piece is only tested, and so is putting the
-  warning into words.
+  at its step or earlier. Measuring the layers inside a piece is only tested, and so are taking the
+  limit from `--thin` and putting the warning into words.
 
 Proved, for a recipe with a mistake: no picture is saved and no report is printed. A step or a slice
-that can't be carried out is blamed on its own line. Counting the lines is only tested.
+that can't be carried out is blamed on its own line. Counting the lines, and noticing a line that's
+malformed or a size or place that's out of range, are only tested.
 
 Only tested:
 - Sizes and tracing, against a separate model that carries a speck forward through random recipes
   with every kind of step.
 - A slice's pixels. The model's speck is followed to its pixel in five recipes, and random slices of
-  a block of eight colors are compared, pixel by pixel, with a second model.
-- Measuring a layer, against the known thicknesses of stacks, twists, rings, rolls and threads. In
-  random recipes, plain clay must never measure thinner than its piece, and fine stripes must be
-  found. NOTES.md says what counts as a layer, and how exact the measure is.
+  a block of eight colors are compared, pixel by pixel, with a second model. So are the faces of
+  parts that were cut along a seam, and slices along one, with their slabs' colors.
+- Measuring a layer, against the known thicknesses of stacks, twists, rings, rolls, threads and
+  trimmed skins. In random recipes, plain clay must never measure thinner than its piece, and fine
+  stripes must be found. NOTES.md says what counts as a layer, and how exact the measure is.
 - The grams in each part of a cut, against known amounts in stacks and twists, and against the
   model's specks in rolled and joined clay.
 - Reading recipes, accepting the good ones, the report's words and the pictures, including that a
