@@ -2,7 +2,7 @@
 
 ## Open questions about the spec
 - **What is a layer?** It's taken to be a run of one color, so two white sheets that touch are one layer. A roll's feathered ends and its very core taper to nothing however thick the slab was, so that taper doesn't count as thinning. Otherwise every roll would get the warning. Nor does the sliver where a knife, a seam or the surface grazes a curved layer, or the corner of a bold patch. But a skin that's evenly thin, over a patch eight times as wide as it's thick, counts however it was made.
-- **Should a knife's feathered sliver bring the warning?** It doesn't, however wide it is. Stack two 10 mm slabs, twist them by half a degree and cut at a height of 10.1: the blue that's left is a shallow wedge, and gets no warning, though it would without the twist. Counting slivers would catch that, but most lengthwise cuts of a roll would then spend the one warning.
+- **Should a knife's feathered sliver bring the warning?** It doesn't, however wide it is. Stack two 10 mm slabs, twist them by half a degree and cut at a height of 10.1: the blue that's left is a shallow wedge, and gets no warning, though it would without the twist. Counting slivers would catch that, but any lengthwise cut of a roll could then spend the one warning.
 - **Should a slice along a log knock it square first?** It doesn't, so it shows the round log's inside. `cut` and `halve` by width or height do knock it square, so their faces have another size and pattern than a slice at the same place. `square` it first to see those. Squaring for a slice too would leave no way to look along a round log.
 - **May a used-up piece's name come back?** It may be given to a new piece, so that kneading can halve `dough` and stack the halves as `dough` again. The old piece stays used up.
 - **Does a slice use up its piece?** No. A slice is a look inside the piece as it is. `cut` and `halve` are the real cuts.
