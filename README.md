@@ -65,6 +65,8 @@ Proved, for every recipe that's accepted:
 - Given how much of a color lies in each part of a cut, every part gets its share to within a gram,
   and a part with none gets none. Finding those amounts, who gets the odd grams, and handing the
   shares to the parts are only tested.
+- A piece of one color, cut in two, gives each part its share to the nearest gram. Within a billionth
+  of a gram of a tie, it may be either. Measuring the two parts, to 15 digits, is only tested.
 - A step uses only pieces that are on the bench, each of them once, and they're gone afterward. A
   slice too can only be of a piece on the bench.
 - A piece that a step doesn't use keeps its grams, its size and the record of how it was made, from

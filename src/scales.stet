@@ -3,7 +3,7 @@ import ./bench { Piece }
 import ./clay { Clay, FormId }
 import ./sampling
 import ./space { Vector }
-import ./weights { ColorId, Weights }
+import ./weights { ColorId, Weights, nanograms_per_gram }
 
 const grams_per_cubic_mm = 0.0019  // moist clay
 
@@ -14,8 +14,8 @@ pub fn slab_grams(size: Vector) -> Size {
 
 const samples_per_part = 16_384
 
-// How much of a cut piece one part holds, in all and of each color, in a unit of its own.
-data Holding { room: Size, by_color: List<Size> }
+// The fraction of a cut piece that one part holds, and how many of its samples have each color.
+data Holding { fraction: F64, samples: List<Size> }
 
 // Shares out the weights of a piece that was cut into these parts. Sampling finds where each color
 // lies, and only sets the ratios, so its errors can move a gram but never lose one.
@@ -26,27 +26,90 @@ pub fn weigh_parts(clay: Clay, whole: Weights, parts: [FormId]) -> List<Piece> {
     result.sum(piece => piece.weights.grams(color)) == whole.grams(color)
   }
 
-  volume = parts.sum(part => clay.shape(part).volume())
-  holdings = parts.map(part => holding(clay, part, volume, whole.color_count()))
+  // A piece of one color, cut in two, gives each part its share to the nearest gram.
+  claim if parts.size == 2 and whole.sole_color() is some(color) {
+    amounts = fine_amounts_of(color, holdings_of(clay, whole, parts))
+    every at in 0..2 {
+      is_nearest(
+        result[at].weights.grams(color),
+        whole.grams(color),
+        amounts[at],
+        amounts[0] + amounts[1],
+      )
+    }
+  }
+
+  holdings = holdings_of(clay, whole, parts)
   amounts = List.filled_by(whole.color_count(), color => amounts_of(color, holdings))
-  weights = whole.split(amounts, parts.size)
+  var weights = whole.split(amounts, parts.size)
+
+  // Billionths are too coarse for a very heavy piece, or for a share that's close to a tie. But
+  // they come first, so that a real tie falls the same way in every kind of cut.
+  if parts.size == 2 and whole.sole_color() is some(color) {
+    fine = List.filled_by(whole.color_count(), each => fine_amounts_of(each, holdings))
+    prove fine[color] == fine_amounts_of(color, holdings)
+    prove fine[color].sum() == fine[color][0] + fine[color][1]
+    prove weights[0].grams(color) + weights[1].grams(color) == whole.grams(color)
+    if misses_nearest(weights[0].grams(color), whole.grams(color), fine[color]) {
+      weights = whole.split(fine, 2)
+    }
+  }
+
   List.filled_by(parts.size, at => Piece { form: parts[at], weights: weights[at] })
+}
+
+// The share is at most half a gram from its exact value. Within a nanogram of a tie, which allows
+// for a float's rounding, either gram will do.
+spec fn is_nearest(share: Int, grams: Int, amount: Int, whole: Int) -> Bool {
+  (share * whole - grams * amount).abs() * 1_000_000_000 <= whole * 500_000_001
+}
+
+// Whether this share for the first of two parts is more than a nanogram beyond a tie.
+fn misses_nearest(share: Size, grams: Size, amounts: [Size]) -> Bool {
+  require amounts.size == 2
+  claim result == not is_nearest(share, grams, amounts[0], amounts[0] + amounts[1])
+  claim result == not is_nearest(grams - share, grams, amounts[1], amounts[0] + amounts[1])
+
+  miss = i128(share) * i128(amounts[1]) - i128(grams - share) * i128(amounts[0])
+  max(miss, -miss) * nanograms_per_gram > i128(amounts.sum()) * (nanograms_per_gram / 2 + 1)
+}
+
+fn holdings_of(clay: Clay, whole: Weights, parts: [FormId]) -> List<Holding> {
+  volume = parts.sum(part => clay.shape(part).volume())
+  parts.map(part => holding(clay, part, volume, whole.color_count()))
 }
 
 fn holding(clay: Clay, part: FormId, whole_volume: F64, color_count: Size) -> Holding {
   shape = clay.shape(part)
-  billionths = max((shape.volume() / whole_volume * 1e9).round(), 1.0)
-  room = billionths.to_int() else panic("a part is a fraction of the whole")
-  var by_color = List<Size>.filled(color_count, 0)
+  var samples = List<Size>.filled(color_count, 0)
   for index in 0..samples_per_part {
-    by_color[clay.trace(part, sampling.point(shape.outline, index)).color] += room
+    samples[clay.trace(part, sampling.point(shape.outline, index)).color] += 1
   }
 
-  Holding { room, by_color }
+  Holding { fraction: shape.volume() / whole_volume, samples }
 }
 
 // A color that's too scarce for any sample to meet is shared by volume.
+fn samples_of(color: ColorId, holdings: [Holding]) -> List<Size> {
+  is_met = holdings.any(part => part.samples[color] > 0)
+  holdings.map(part => if is_met { part.samples[color] } else { samples_per_part })
+}
+
+// How much of a color lies in each part, with the parts measured in billionths of the piece.
 fn amounts_of(color: ColorId, holdings: [Holding]) -> List<Size> {
-  is_met = holdings.any(part => part.by_color[color] > 0)
-  holdings.map(part => if is_met { part.by_color[color] } else { part.room })
+  samples = samples_of(color, holdings)
+  List.filled_by(holdings.size, at => samples[at] * max(count_of(holdings[at].fraction, 1e9), 1))
+}
+
+// The same to 15 digits, which is about all that a float has.
+fn fine_amounts_of(color: ColorId, holdings: [Holding]) -> List<Size> {
+  samples = samples_of(color, holdings)
+  List.filled_by(holdings.size, at => {
+    count_of(holdings[at].fraction * F64(samples[at]) / F64(samples_per_part), 1e15)
+  })
+}
+
+fn count_of(fraction: F64, units_in_whole: F64) -> Size {
+  (fraction * units_in_whole).round().to_int(0, 1 << 56)
+    else panic("a part is a fraction of the whole")
 }

@@ -193,3 +193,42 @@ test "a place that's inside the length which a refusal names is accepted" (lengt
   expect complaint("{start} {named - 0.002}") == "none"
   expect complaint("{start} {named + 0.1}") != "none"
 }
+
+test "a piece of one color is cut in two to the nearest gram, however heavy or close to a tie" {
+  (size, place, grams) = each(
+    ("100000 x 90000 x 100000", "30000", [570_000_000_000, 1_140_000_000_000]),
+    ("100 x 70 x 10", "49.99999999%", [66, 67]),
+    ("100 x 70 x 10", "50.00000001%", [67, 66]),
+  )
+
+  expect last_parts("slab it blue {size}\ncut it into a b at {place}").map(part => part.1) == grams
+}
+
+test "a share that's just half a gram over falls as it always has" {
+  (place, near) = each((5, 9), (15, 28), (35, 67), (65, 124))
+  expect last_parts("slab it white 100 x 70 x 10\ncut it into a b at {place}")
+    == [(near, 0), (133 - near, 0)]
+}
+
+type Digits = Int where 0 <= it <= 4
+
+test "any block or log of one color is cut in two to the nearest gram" (
+  digits: Digits,
+  near: Hundredths,
+  far: Hundredths,
+  is_log: Bool,
+) {
+  side = 8 * Int(10).pow(digits)
+  slab = "slab it blue {side} x {near + far} x {side}\n{if is_log { "round it" } else { "" }}"
+  grams = last_parts(slab)[0].1
+  share = last_parts("{slab}\ncut it into a b at {near}")[0].1
+
+  // This is exact, and for these sizes a float's rounding is too small to tip anything but a tie.
+  expect 2 * (share * (near + far) - grams * near).abs() <= near + far
+}
+
+test "a color that weighs nothing takes none of the other's grams" {
+  crumb = "slab crumb blue 5 x 10 x 5\njoin it crumb as it by length\n"
+  expect last_parts("slab it white 5 x 100 x 5\n{crumb.repeat(10)}halve it into a b")
+    == [(5, 0), (0, 0)]
+}

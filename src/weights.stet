@@ -27,6 +27,19 @@ pub fn Weights.grams(self, color: ColorId) -> Size {
 // No color from this one on has any weight.
 pub fn Weights.color_count(self) -> Size { @by_color.size }
 
+// The only color that has any weight, if there's just one.
+pub fn Weights.sole_color(self) -> ColorId? {
+  claim every color: ColorId {
+    (result == color)
+      == (@grams(color) > 0 and every other: ColorId { other == color or @grams(other) == 0 })
+  }
+
+  first = try @by_color.find_where(grams => grams > 0)
+  last = try @by_color.find_last_where(grams => grams > 0)
+  prove @grams(first) > 0 and @grams(last) > 0
+  if first == last { first } else { none }
+}
+
 pub fn Weights.plus(self, other: Weights) -> Weights {
   claim every color: ColorId { result.grams(color) == @grams(color) + other.grams(color) }
 
@@ -47,8 +60,33 @@ pub fn Weights.split(self, amounts: [List<Size>], parts: Size) -> List<Weights> 
     }
   }
 
+  // With no other color's odd grams to make up for, each of two parts gets the nearest gram.
+  claim if parts == 2 and @sole_color() is some(color) {
+    every part in 0..2 {
+      is_nearest(
+        result[part].grams(color),
+        @grams(color),
+        amounts[color][part],
+        amounts[color].sum(),
+      )
+    }
+  }
+
   var owed = List.filled(parts, 0), shares = List<List<Size>>()
-  for color, grams in @by_color { shares.push(share_out(grams, amounts[color], edit owed)) }
+  for color, grams in @by_color {
+    invariant if parts == 2 and @sole_color() is some(sole) {
+      if color <= sole {
+        owed[0] == owed[1]
+      } else {
+        every part in 0..2 {
+          is_nearest(shares[sole][part], @grams(sole), amounts[sole][part], amounts[sole].sum())
+        }
+      }
+    }
+
+    shares.push(share_out(grams, amounts[color], edit owed))
+  }
+
   List.filled_by(parts, part => Weights { by_color: shares.map(row => row[part]) })
 }
 
@@ -57,7 +95,12 @@ spec fn is_fair(share: Int, grams: Int, amount: Int, whole: Int) -> Bool {
   -whole < share * whole - grams * amount < whole
 }
 
-const nanograms_per_gram = 1_000_000_000
+// The share is at most half a gram from its exact value.
+spec fn is_nearest(share: Int, grams: Int, amount: Int, whole: Int) -> Bool {
+  -whole <= 2 * (share * whole - grams * amount) <= whole
+}
+
+pub const nanograms_per_gram = 1_000_000_000
 
 // Shares one color. Each part's share is rounded down, and the odd grams go to the parts that
 // rounding has cost the most, counting the earlier colors. `owed` has that cost in nanograms.
@@ -65,6 +108,11 @@ fn share_out(grams: Size, amounts: [Size], edit owed: [Int]) -> List<Size> {
   require owed.size == amounts.size
   claim result.size == amounts.size and result.sum() == grams
   claim every part, share in result { is_fair(share, grams, amounts[part], amounts.sum()) }
+  claim if amounts.size == 2 and (old owed)[0] == (old owed)[1] {
+    every part, share in result { is_nearest(share, grams, amounts[part], amounts.sum()) }
+  }
+
+  claim if grams == 0 { owed == old owed }
 
   whole = amounts.sum(amount => i128(amount))
   if whole == 0 { panic("a color lies somewhere") }
@@ -82,6 +130,11 @@ fn share_out(grams: Size, amounts: [Size], edit owed: [Int]) -> List<Size> {
       0 <= shortfalls[at] < whole and shares[at] * whole + shortfalls[at] == grams * amounts[at]
     }
 
+    invariant every at in 0..amounts.size {
+      owed[at]
+        == (old owed)[at] + if at < part { shortfalls[at] * nanograms_per_gram / whole } else { 0 }
+    }
+
     exact = i128(grams) * i128(amount)
     shares.push(Int(exact / whole))
     shortfalls.push(exact % whole)
@@ -90,10 +143,28 @@ fn share_out(grams: Size, amounts: [Size], edit owed: [Int]) -> List<Size> {
   }
 
   prove odd_grams >= 0
+
+  // Two parts that start even have at most one odd gram between them, and it goes to the nearer.
+  spec is_even_pair = amounts.size == 2 and (old owed)[0] == (old owed)[1]
+  prove if is_even_pair { shortfalls[0] + shortfalls[1] == odd_grams * whole }
+  prove if is_even_pair { odd_grams <= 1 }
+  prove if is_even_pair and odd_grams == 1 { favors_nearest(owed, shortfalls, whole) } by {
+    nanograms_keep_half(shortfalls[0], whole)
+    nanograms_keep_half(shortfalls[1], whole)
+  }
+
   for given in 0..odd_grams {
     invariant shares.sum() + odd_grams - given == grams
     invariant every at in 0..amounts.size {
       -whole < shortfalls[at] < whole and shares[at] * whole + shortfalls[at] == grams * amounts[at]
+    }
+
+    invariant if is_even_pair {
+      if given == odd_grams {
+        every at in 0..2 { -whole <= 2 * shortfalls[at] <= whole }
+      } else {
+        shortfalls[0] + shortfalls[1] == whole and favors_nearest(owed, shortfalls, whole)
+      }
     }
 
     part = most_owed(owed, shortfalls) else panic("the shortfalls add up to the odd grams")
@@ -103,6 +174,21 @@ fn share_out(grams: Size, amounts: [Size], edit owed: [Int]) -> List<Size> {
   }
 
   shares
+}
+
+// If one of two parts is short by over half a gram, it's owed more than the other.
+spec fn favors_nearest(owed: [Int], shortfalls: [i128], whole: Int) -> Bool {
+  owed.size == 2
+    and shortfalls.size == 2
+    and (2 * shortfalls[0] <= whole or owed[0] > owed[1])
+    and (2 * shortfalls[1] <= whole or owed[1] > owed[0])
+}
+
+// Rounding a shortfall down to nanograms never carries it across half a gram.
+proof fn nanograms_keep_half(shortfall: Int, whole: Int) {
+  require 0 <= shortfall < whole
+  claim (shortfall * nanograms_per_gram / whole >= nanograms_per_gram / 2)
+    == (2 * shortfall >= whole)
 }
 
 // Of the parts that are short of this color, finds the one that's owed the most, or the earliest.
