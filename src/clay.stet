@@ -143,6 +143,11 @@ pub fn Clay.stretch(edit self, piece: FormId, length: F64) -> FormId {
   @add(Shape { ..shape, size }, :resized(piece))
 }
 
+// Sets the size of a piece whose sides are known better than adding up its parts has left them.
+pub fn Clay.true_up(edit self, piece: FormId, size: Vector) -> FormId {
+  @add(Shape { ..@shape(piece), size }, :resized(piece))
+}
+
 pub fn Clay.square(edit self, piece: FormId) -> FormId {
   shape = @shape(piece)
   @add(shape.evened(:block), match shape.outline {
@@ -157,7 +162,7 @@ pub fn Clay.round(edit self, piece: FormId) -> FormId {
 }
 
 // A log is knocked square before any step that needs flat sides.
-fn Clay.as_block(edit self, piece: FormId) -> FormId {
+pub fn Clay.as_block(edit self, piece: FormId) -> FormId {
   if @shape(piece).outline == :block { piece } else { @square(piece) }
 }
 

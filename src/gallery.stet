@@ -37,7 +37,7 @@ fn step_card(session: Session, warning: Warning?, index: Size, resolution: Resol
   axis = if outcome.step.action is :cut(along, _) { along } else { Axis.width }
   var card = Card {
     title: report.step_title(session, index),
-    notes: report.pieces_made(session, index),
+    notes: report.step_notes(session, index),
     picture: views.draw(clay, forms, axis, shades(session), resolution),
   }
 

@@ -4,7 +4,7 @@ import vectors { vec3 }
 import ./clay { Quarters, Spread }
 import ./scales
 import ./space { Axis }
-import ./steps { Action, Instruction, Position, Slice, Step, Work }
+import ./steps { Action, Instruction, Position, Slice, Step, Tiling, Work }
 import ./weights { ColorId }
 import ./words { Words }
 
@@ -18,6 +18,7 @@ type Verb =
   | join
   | cut
   | halve
+  | tile
   | flatten
   | stretch
   | roll
@@ -51,6 +52,7 @@ fn Recipe.add_line(edit self, edit words: Words) {
     :join => @add_step(read_join(edit words, (edit rest) => rest.axis_after("by", :width)))
     :cut => @add_step(read_cut(edit words))
     :halve => @add_step(read_halve(edit words))
+    :tile => @add_step(read_tile(edit words))
     :flatten => @add_work(edit words, read_flatten)
     :stretch => @add_work(edit words, read_stretch)
     :roll => @add_work(edit words, _ => Work.roll_up)
@@ -147,6 +149,16 @@ fn read_halve(edit words: Words) -> Step {
 
 fn even_knives(parts: Size) -> List<Position> {
   List.filled_by(parts - 1, at => Position.percent(100.0 * F64(at + 1) / F64(parts)))
+}
+
+fn read_tile(edit words: Words) -> Step {
+  input = words.name()
+  columns = words.count("columns")
+  words.keyword("x")
+  rows = words.count("rows")
+  words.keyword("into")
+  sheet = words.name()
+  step(words, [input], [sheet], :tile(Tiling { columns, rows }))
 }
 
 // The worked piece keeps its name.

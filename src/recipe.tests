@@ -18,6 +18,7 @@ test "each kind of step is read" {
     == ("a", "b c d e", :cut(:length, [:percent(25.0), :percent(50.0), :percent(75.0)]))
   expect meaning("cut a into b c d by height at 2 80%")
     == ("a", "b c d", :cut(:height, [:millimeters(2.0), :percent(80.0)]))
+  expect meaning("tile a 5 x 4 into b") == ("a", "b", :tile(Tiling { columns: 5, rows: 4 }))
   expect meaning("flatten a to 2.5") == ("a", "a", :work(:flatten(2.5, :both_ways)))
   expect meaning("flatten a to 3 keeping length")
     == ("a", "a", :work(:flatten(3.0, :keeping_length)))
@@ -67,6 +68,10 @@ test complaint {
   "flatten a to 2 keeping all" => `2: expected width or length, but found "all"`
   "twist a 1e9"                => `2: expected an angle from -360000 to 360000 degrees, but found "1e9"`
   "slice a tilt 91"            => `2: expected an angle from -90 to 90 degrees, but found "91"`
+  "tile a 0 x 2 into b"        => `2: expected a whole number of columns from 1 to 100, but found "0"`
+  "tile a 2.5 x 2 into b"      => `2: expected a whole number of columns from 1 to 100, but found "2.5"`
+  "tile a 2 x 101 into b"      => `2: expected a whole number of rows from 1 to 100, but found "101"`
+  "tile a 2 x 2"               => `2: expected "into", but found the end of the line`
   "roll"                       => "2: expected a name, but found the end of the line"
   "turn a 45"                  => `2: expected a multiple of 90 degrees, but found "45"`
   "roll a\u{1b}"               => "2: there's a character that can't be printed"

@@ -10,7 +10,7 @@ pub fn text(session: Session, warning: Warning?) -> Text {
   var report = ""
   for index in 0..session.outcomes.size {
     report.add("{step_title(session, index)}\n")
-    for line in pieces_made(session, index) { report.add("  {line}\n") }
+    for line in step_notes(session, index) { report.add("  {line}\n") }
   }
 
   if not session.looks.is_empty() { report.add("\n") }
@@ -46,12 +46,22 @@ pub fn step_title(session: Session, index: Size) -> Text {
   "Step {index + 1}: {session.outcomes[index].step.text}"
 }
 
-pub fn pieces_made(session: Session, index: Size) -> List<Text> {
+// The lines under a step's title.
+pub fn step_notes(session: Session, index: Size) -> List<Text> {
   outcome = session.outcomes[index]
-  List.filled_by(
-    outcome.pieces.size,
-    at => describe(session, outcome.step.outputs[at], outcome.pieces[at]),
-  )
+  var lines = List<Text>()
+  if outcome.slicing is some(slicing) {
+    length = millimeters_text(slicing.length())
+    lines.push(
+      "{slicing.columns} x {slicing.rows} slices, from {length} mm of {outcome.step.inputs[0]}"
+    )
+  }
+
+  for at, piece in outcome.pieces {
+    lines.push(describe(session, outcome.step.outputs[at], piece))
+  }
+
+  lines
 }
 
 fn describe(session: Session, name: Str, piece: Piece) -> Text {

@@ -4,11 +4,13 @@ import ./clay { FormId }
 import ./recipe { ClayColor, Recipe }
 import ./slices { Plane }
 import ./steps { Instruction, Mistake, Step }
-import ./studio { Studio, new_grams }
+import ./studio { Made, Studio, new_grams }
+import ./tiles { Slicing }
 import ./weights { ColorId }
 
 // There's a piece for each of the step's outputs.
-pub data Outcome { step: Step, pieces: List<Piece> } where pieces.size == step.outputs.size
+pub data Outcome { step: Step, pieces: List<Piece>, slicing: Slicing? }
+  where pieces.size == step.outputs.size
 
 // A slice of a piece as it was on the slice's line.
 pub data Look { name: Text, form: FormId, plane: Plane, after_step: Size }
@@ -63,7 +65,10 @@ pub fn follow(recipe: Recipe) -> Session {
   var studio = Studio.new(), outcomes = List<Outcome>(), looks = List<Look>()
   for instruction in recipe.instructions {
     match instruction {
-      :step(step) => outcomes.push(Outcome { step, pieces: studio.perform(step) })
+      :step(step) => {
+        Made { pieces, slicing } = studio.perform(step)
+        outcomes.push(Outcome { step, pieces, slicing })
+      }
       :slice(slice) => {
         (form, plane) = studio.locate(slice)
         looks.push(Look { name: slice.piece, form, plane, after_step: outcomes.size })

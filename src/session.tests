@@ -1,7 +1,7 @@
 import math { pi }
 import vectors { vec3 }
 import ./recipe
-import ./specks { Amount, Keeping, Model, Move, Moves, Other, Way }
+import ./specks { Amount, Keeping, Model, Move, Moves, Other, Sheet, Way }
 
 fn refused_line(text: Str) -> Int? {
   _ = follow(recipe.parse(text)) catch mistake { return mistake.line }
@@ -87,6 +87,14 @@ test "so is one that's pressed to fit, cut in several and flattened each way, in
   )
 
   expect_round_trip([each(Move.flip, Move.roll), move], each((1, 2, 8), (6, 9, 3)))
+}
+
+test "so is one in any sheet that's tiled from a block or a log" (
+  sheet: Sheet,
+  is_log: Bool,
+  place: (Amount, Amount, Amount),
+) {
+  expect_round_trip([if is_log { Move.roll } else { Move.flip }, :tile(sheet)], place)
 }
 
 test "a part can be cut down to a micron, and no further" {

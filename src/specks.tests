@@ -15,12 +15,16 @@ pub type Keeping = neither | width | length
 pub data Other { is_log: Bool, sides: (Amount, Amount, Amount) }
 pub type Others = List<Other> where 1 <= it.size <= 3
 
+// Nine of each is enough for odd and even columns and rows, at the edges and between them.
+pub data Sheet { columns: Amount, rows: Amount }
+
 pub type Move =
   | add_slab(Way, thickness: Amount, goes_first: Bool)
   | join(Way, Others, place_in_row: Amount)
   | trim(Way, tenths: Amount)
   | cut_evenly(Way, knives: Amount)
   | cut_twice(Way, first: Amount, second: Amount)
+  | tile(Sheet)
   | flatten(Amount, Keeping)
   | stretch(Amount)
   | roll
@@ -192,6 +196,25 @@ fn Model.cut(edit self, way: Way, knives: [F64], number: Int) -> Text {
   "cut it into {names.join(" ")} by {way.name}"
 }
 
+// Carries the speck into the sheet, and returns the recipe's line.
+fn Model.tile(edit self, sheet: Sheet) -> Text {
+  Sheet { columns, rows } = sheet
+  @knock_square()
+  [width, height, length] = copy @size
+  thickness = length / F64(columns * rows)
+  from_front = @speck[2] + length / 2.0
+  number = (from_front / thickness).floor().to_int(0, columns * rows - 1) else panic("it's outside")
+  (column, row) = (number % columns + 1, number / columns + 1)
+
+  // These are from the middle of the slice, as it lies face up.
+  (right, back, up) = (@speck[0], @speck[1], (F64(number) + 0.5) * thickness - from_front)
+
+  @size = [F64(columns) * width, thickness, F64(rows) * height]
+  from_left = (F64(column) - 0.5) * width + right
+  @speck = [from_left - @size[0] / 2.0, up, (F64(row) - 0.5) * height + back - @size[2] / 2.0]
+  "tile it {columns} x {rows} into it"
+}
+
 pub fn Model.face_knife(edit self, way: Way) {
   if way != :length { @knock_square() }
 }
@@ -242,6 +265,7 @@ pub fn Model.make(edit self, move: Move, number: Int) -> Text {
       knives = [F64(first) / 20.0, F64(second + 10) / 20.0]
       "{@cut(way, knives, number)} at {knives[0] * extent} {knives[1] * extent}"
     }
+    :tile(sheet) => @tile(sheet)
     :flatten(height, keeping) => {
       @flatten(F64(height), keeping)
       "flatten it to {height}{if keeping == :neither { "" } else { " keeping {keeping.name}" }}"

@@ -16,6 +16,7 @@ pub type Action =
   | slab(color: ColorId, size: Vector, grams: Size)
   | join(Axis)
   | cut(Axis, knives: List<Position>)
+  | tile(Tiling)
   | work(Work)
 
 // Whether the action can turn this many pieces into that many.
@@ -24,9 +25,17 @@ pub fn Action.fits(self, inputs: Size, outputs: Size) -> Bool {
     :slab(_, _, _) => inputs == 0 and outputs == 1
     :join(_) => inputs >= 2 and outputs == 1
     :cut(_, knives) => inputs == 1 and outputs == knives.size + 1
+    :tile(_) => inputs == 1 and outputs == 1
     :work(_) => inputs == 1 and outputs == 1
   }
 }
+
+// How to slice a piece and lay the slices out as a sheet.
+pub data Tiling { columns: Count, rows: Count }
+
+// How many columns or rows a sheet has.
+pub type Count = Int where 1 <= it <= 100
+pub const allowed_counts = "from 1 to 100"
 
 // The ways to change one piece.
 pub type Work =

@@ -4,7 +4,8 @@ import ./clay { Clay, FormId }
 import ./scales
 import ./slices { Plane }
 import ./space { Axis, millimeters_text_rounded_down }
-import ./steps { Mistake, Position, Slice, Step, Work, is_nearly_workable, workable_sizes }
+import ./steps { Mistake, Position, Slice, Step, Tiling, Work, is_nearly_workable, workable_sizes }
+import ./tiles { Slicing }
 import ./weights { ColorId, Weights }
 
 pub type Studio { pub readonly clay: Clay, pub readonly bench: Bench }
@@ -24,9 +25,11 @@ spec fn grams_in(pieces: [Piece], color: ColorId) -> Int {
   pieces.sum(piece => piece.weights.grams(color))
 }
 
-// Returns the pieces that the step made, one for each of its outputs.
-pub fn Studio.perform(edit self, step: Step) -> List<Piece> {
-  claim if succeeds { result.size == step.outputs.size }
+// What a step made: a piece for each of its outputs, and if it tiled a sheet, how it was sliced.
+pub data Made { pieces: List<Piece>, slicing: Slicing? = none }
+
+pub fn Studio.perform(edit self, step: Step) -> Made {
+  claim if succeeds { result.pieces.size == step.outputs.size }
 
   // Only a slab changes how much of a color is on the bench.
   claim if succeeds {
@@ -61,12 +64,12 @@ pub fn Studio.perform(edit self, step: Step) -> List<Piece> {
 
   // The pieces that it returns are the ones on the bench, under its outputs' names.
   claim if succeeds {
-    every at, name in step.outputs { identical(@bench.pieces[name], result[at]) }
+    every at, name in step.outputs { identical(@bench.pieces[name], result.pieces[at]) }
   }
 
   // A piece that's worked by itself keeps its grams.
   claim if succeeds and step.action is :work(_) {
-    identical(result[0].weights, (old @bench).pieces[step.inputs[0]].weights)
+    identical(result.pieces[0].weights, (old @bench).pieces[step.inputs[0]].weights)
   }
 
   claim if fails Mistake(mistake) { mistake.line == step.line }
@@ -76,7 +79,7 @@ pub fn Studio.perform(edit self, step: Step) -> List<Piece> {
   }
 
   made = make(edit @clay, step, used)
-  put_down_all(edit @bench, step.outputs, made) catch e { fail name_mistake(step.line, e) }
+  put_down_all(edit @bench, step.outputs, made.pieces) catch e { fail name_mistake(step.line, e) }
   made
 }
 
@@ -181,34 +184,37 @@ fn room_text(axis: Axis, extent: F64) -> Text {
   "the {axis.name} of {millimeters_text_rounded_down(extent)} mm"
 }
 
-fn make(edit clay: Clay, step: Step, used: [Piece]) -> List<Piece> {
+fn make(edit clay: Clay, step: Step, used: [Piece]) -> Made {
   require used.size == step.inputs.size
   claim if succeeds {
     every color: ColorId {
-      grams_in(result, color) == grams_in(used, color) + new_grams(step, color)
+      grams_in(result.pieces, color) == grams_in(used, color) + new_grams(step, color)
     }
   }
 
-  made: List<Piece> = match step.action {
-    :slab(color, size, grams) => [
-      Piece { form: clay.slab(color, size), weights: Weights.of(color, grams) },
-    ]
+  made = match step.action {
+    :slab(color, size, grams) => one_piece(clay.slab(color, size), Weights.of(color, grams))
     :join(axis) => {
       form = clay.join(used.map(piece => piece.form), axis)
 
       // This can't wait, since the grams of a row that's too big might overflow.
       check_size(clay, form, step.line)
-      [Piece { form, weights: combined(used) }]
+      one_piece(form, combined(used))
     }
     :cut(axis, knives) => {
       parts = cut(edit clay, used[0].form, axis, knives, step.line)
-      scales.weigh_parts(clay, used[0].weights, parts)
+      Made { pieces: scales.weigh_parts(clay, used[0].weights, parts) }
     }
-    :work(how) => [Piece { form: work(edit clay, used[0].form, how), weights: used[0].weights }]
+    :tile(tiling) => tile(edit clay, used[0], tiling)
+    :work(how) => one_piece(work(edit clay, used[0].form, how), used[0].weights)
   }
 
-  for piece in made { check_size(clay, piece.form, step.line) }
+  for piece in made.pieces { check_size(clay, piece.form, step.line) }
   made
+}
+
+fn one_piece(form: FormId, take weights: Weights) -> Made {
+  Made { pieces: [Piece { form, weights }] }
 }
 
 fn combined(pieces: [Piece]) -> Weights {
@@ -235,6 +241,13 @@ fn cut(edit clay: Clay, piece: FormId, axis: Axis, knives: [Position], line: Int
   }
 
   parts
+}
+
+fn tile(edit clay: Clay, cane: Piece, tiling: Tiling) -> Made {
+  block = clay.as_block(cane.form)
+  slicing = tiles.plan(tiling, clay.size(block))
+  sheet = tiles.lay(edit clay, block, slicing)
+  Made { pieces: [Piece { form: sheet, weights: cane.weights }], slicing }
 }
 
 fn work(edit clay: Clay, piece: FormId, how: Work) -> FormId {

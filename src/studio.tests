@@ -22,7 +22,7 @@ fn two_slabs() -> Studio {
 test "a join uses up its pieces, and a cut shares them out again" {
   var studio = two_slabs()
   _ = studio.perform(step(3, "a b", "pair", :join(:height)))
-  parts = studio.perform(step(4, "pair", "low high", :cut(:height, [:millimeters(5.0)])))
+  parts = studio.perform(step(4, "pair", "low high", :cut(:height, [:millimeters(5.0)]))).pieces
   expect parts.map(part => (part.weights.grams(0), part.weights.grams(1))) == [(95, 0), (95, 190)]
   expect studio.bench.pieces.keys() == ["low", "high"]
   expect studio.perform(step(5, "a", "a", :work(:roll_up))) fails Mistake {

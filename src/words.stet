@@ -1,6 +1,6 @@
 // Reads the words of one line of a recipe, from left to right.
 import ./space { Axis }
-import ./steps { Mistake, Position, is_workable, workable_sizes }
+import ./steps { Count, Mistake, Position, allowed_counts, is_workable, workable_sizes }
 
 pub type Words { pub readonly line: Int, all: List<Str>, at: Size = 0 }
 
@@ -71,6 +71,10 @@ pub fn Words.millimeters(edit self) -> F64 {
     size = try word.to_float()
     if is_workable(size) { size } else { none }
   })
+}
+
+pub fn Words.count(edit self, things: Str) -> Count {
+  @next("a whole number of {things} {allowed_counts}", word => Count.of(try word.to_int()))
 }
 
 pub fn Words.degrees(edit self, limit: F64) -> F64 {
