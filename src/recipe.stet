@@ -156,9 +156,11 @@ fn read_tile(edit words: Words) -> Step {
   columns = words.count("columns")
   words.keyword("x")
   rows = words.count("rows")
+  thickness: F64? = if words.accept("thick") { words.millimeters() } else { none }
   words.keyword("into")
-  sheet = words.name()
-  step(words, [input], [sheet], :tile(Tiling { columns, rows }))
+  var outputs: List<Text> = [words.name()]
+  if not words.is_done() { outputs.push(words.name()) }
+  step(words, [input], outputs, :tile(Tiling { columns, rows, thickness }))
 }
 
 // The worked piece keeps its name.

@@ -4,7 +4,13 @@
 import math { pi }
 
 // Both lists go width, height, length. The speck is measured from the piece's middle.
-pub data Model { is_log: Bool, size: [F64; 3], speck: [F64; 3], thinnest_part: F64 = 1.0 }
+pub data Model {
+  is_log: Bool,
+  size: [F64; 3],
+  speck: [F64; 3],
+  thinnest_part: F64 = 1.0,
+  widest_part: F64 = 1.0,
+}
 
 pub type Way = width | height | length
 pub type Amount = Int where 1 <= it <= 9
@@ -15,8 +21,9 @@ pub type Keeping = neither | width | length
 pub data Other { is_log: Bool, sides: (Amount, Amount, Amount) }
 pub type Others = List<Other> where 1 <= it.size <= 3
 
-// Nine of each is enough for odd and even columns and rows, at the edges and between them.
-pub data Sheet { columns: Amount, rows: Amount }
+// Nine of each is enough for odd and even columns and rows, at the edges and between them. If
+// there's a number of tenths, the slices take that much of the length and leave a rest.
+pub data Sheet { columns: Amount, rows: Amount, tenths: Amount? }
 
 pub type Move =
   | add_slab(Way, thickness: Amount, goes_first: Bool)
@@ -42,7 +49,14 @@ fn Model.volume(self) -> F64 {
 
 // Whether every side so far is within NOTES.md's limits, give or take rounding.
 pub fn Model.is_allowed(self) -> Bool {
-  @thinnest_part > 0.000_999_999_9 and @size.all(side => 0.000_999_999_9 < side < 100_000.01)
+  [@size[0], @size[1], @size[2], @thinnest_part, @widest_part].all(
+    side => 0.000_999_999_9 < side < 100_000.01
+  )
+}
+
+// Notes a side of a piece that the speck may not be in.
+fn Model.note_part(edit self, side: F64) {
+  (@thinnest_part, @widest_part) = (min(@thinnest_part, side), max(@widest_part, side))
 }
 
 fn Model.press(edit self, size: [F64; 3]) {
@@ -196,23 +210,38 @@ fn Model.cut(edit self, way: Way, knives: [F64], number: Int) -> Text {
   "cut it into {names.join(" ")} by {way.name}"
 }
 
-// Carries the speck into the sheet, and returns the recipe's line.
-fn Model.tile(edit self, sheet: Sheet) -> Text {
-  Sheet { columns, rows } = sheet
-  @knock_square()
-  [width, height, length] = copy @size
-  thickness = length / F64(columns * rows)
+// Keeps the sheet or the rest, whichever has the speck, and returns the recipe's line.
+fn Model.tile(edit self, sheet: Sheet, scrap: Str) -> Text {
+  Sheet { columns, rows, tenths } = sheet
+  var squared = copy self
+  squared.knock_square()
+  [width, height, length] = copy squared.size
+  taken = length * F64(tenths else 10) / 10.0
+  thickness = taken / F64(columns * rows)
+  line = "tile it {columns} x {rows}{if tenths is none { "" } else { " thick {thickness}" }} into"
+  sheet_size = [F64(columns) * width, thickness, F64(rows) * height]
+  for side in sheet_size { @note_part(side) }
+  if tenths is not none {
+    for side in [@size[0], @size[1], length - taken] { @note_part(side) }
+  }
+
   from_front = @speck[2] + length / 2.0
+  if from_front > taken {
+    (@size[2], @speck[2]) = (length - taken, @speck[2] - taken / 2.0)
+    return "{line} {scrap} it"
+  }
+
+  @knock_square()
   number = (from_front / thickness).floor().to_int(0, columns * rows - 1) else panic("it's outside")
   (column, row) = (number % columns + 1, number / columns + 1)
 
   // These are from the middle of the slice, as it lies face up.
   (right, back, up) = (@speck[0], @speck[1], (F64(number) + 0.5) * thickness - from_front)
 
-  @size = [F64(columns) * width, thickness, F64(rows) * height]
+  @size = sheet_size
   from_left = (F64(column) - 0.5) * width + right
   @speck = [from_left - @size[0] / 2.0, up, (F64(row) - 0.5) * height + back - @size[2] / 2.0]
-  "tile it {columns} x {rows} into it"
+  if tenths is none { "{line} it" } else { "{line} it {scrap}" }
 }
 
 pub fn Model.face_knife(edit self, way: Way) {
@@ -265,7 +294,7 @@ pub fn Model.make(edit self, move: Move, number: Int) -> Text {
       knives = [F64(first) / 20.0, F64(second + 10) / 20.0]
       "{@cut(way, knives, number)} at {knives[0] * extent} {knives[1] * extent}"
     }
-    :tile(sheet) => @tile(sheet)
+    :tile(sheet) => @tile(sheet, "scrap{number}")
     :flatten(height, keeping) => {
       @flatten(F64(height), keeping)
       "flatten it to {height}{if keeping == :neither { "" } else { " keeping {keeping.name}" }}"

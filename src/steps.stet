@@ -25,13 +25,13 @@ pub fn Action.fits(self, inputs: Size, outputs: Size) -> Bool {
     :slab(_, _, _) => inputs == 0 and outputs == 1
     :join(_) => inputs >= 2 and outputs == 1
     :cut(_, knives) => inputs == 1 and outputs == knives.size + 1
-    :tile(_) => inputs == 1 and outputs == 1
+    :tile(_) => inputs == 1 and 1 <= outputs <= 2
     :work(_) => inputs == 1 and outputs == 1
   }
 }
 
-// How to slice a piece and lay the slices out as a sheet.
-pub data Tiling { columns: Count, rows: Count }
+// How to slice a piece and lay the slices out as a sheet. With no thickness, it's all sliced.
+pub data Tiling { columns: Count, rows: Count, thickness: F64? = none }
 
 // How many columns or rows a sheet has.
 pub type Count = Int where 1 <= it <= 100

@@ -205,7 +205,7 @@ fn make(edit clay: Clay, step: Step, used: [Piece]) -> Made {
       parts = cut(edit clay, used[0].form, axis, knives, step.line)
       Made { pieces: scales.weigh_parts(clay, used[0].weights, parts) }
     }
-    :tile(tiling) => tile(edit clay, used[0], tiling)
+    :tile(tiling) => tile(edit clay, used[0], tiling, step)
     :work(how) => one_piece(work(edit clay, used[0].form, how), used[0].weights)
   }
 
@@ -243,11 +243,19 @@ fn cut(edit clay: Clay, piece: FormId, axis: Axis, knives: [Position], line: Int
   parts
 }
 
-fn tile(edit clay: Clay, cane: Piece, tiling: Tiling) -> Made {
+fn tile(edit clay: Clay, cane: Piece, tiling: Tiling, step: Step) -> Made {
   block = clay.as_block(cane.form)
-  slicing = tiles.plan(tiling, clay.size(block))
+  slicing = tiles.plan(step, tiling, clay.size(block))
   sheet = tiles.lay(edit clay, block, slicing)
-  Made { pieces: [Piece { form: sheet, weights: cane.weights }], slicing }
+  if step.outputs.size == 1 {
+    return Made { pieces: [Piece { form: sheet, weights: cane.weights }], slicing }
+  }
+
+  // This cut leaves a log's rest round, and its front part holds the sheet's clay.
+  parts = cut(edit clay, cane.form, :length, [:millimeters(slicing.length())], step.line)
+  [front, rest] =
+    scales.weigh_parts(clay, cane.weights, parts) else panic("one cut makes two parts")
+  Made { pieces: [Piece { form: sheet, weights: front.weights }, rest], slicing }
 }
 
 fn work(edit clay: Clay, piece: FormId, how: Work) -> FormId {

@@ -1,8 +1,10 @@
 // Slices a cane and lays the slices out as a sheet.
 import vectors { vec3 }
 import ./clay { Clay, FormId }
-import ./space { Vector }
-import ./steps { Count, Tiling }
+import ./space {
+  Vector, millimeters_text, millimeters_text_rounded_down, millimeters_text_rounded_up,
+}
+import ./steps { Count, Mistake, Step, Tiling, is_nearly_workable, workable_sizes }
 
 // How a cane is sliced. The thickness is in millimeters.
 pub data Slicing { columns: Count, rows: Count, thickness: F64 }
@@ -10,16 +12,53 @@ pub data Slicing { columns: Count, rows: Count, thickness: F64 }
 // The length of cane that the slices take.
 pub fn Slicing.length(self) -> F64 { F64(@columns * @rows) * @thickness }
 
+// How far rounding may have left a size from what the potter knows it to be.
+fn slack(size: F64) -> F64 { 1e-9 * max(size, 1.0) }
+
+fn is_same_size(a: F64, b: F64) -> Bool { (a - b).abs() <= slack(a) }
+
 // Works out the slices for a block of this size.
-pub fn plan(tiling: Tiling, size: Vector) -> Slicing {
-  Tiling { columns, rows } = tiling
-  Slicing { columns, rows, thickness: size.z / F64(columns * rows) }
+pub fn plan(step: Step, tiling: Tiling, size: Vector) -> Slicing {
+  Tiling { columns, rows, .. } = tiling
+  slicing = Slicing {
+    columns,
+    rows,
+    thickness: tiling.thickness else (size.z / F64(columns * rows)),
+  }
+
+  if length_problem(step, slicing.length(), size.z) is some(message) {
+    fail Mistake { line: step.line, message }
+  }
+
+  slicing
+}
+
+// The cane has to be long enough, and the step has to name a rest just when there is one.
+fn length_problem(step: Step, needed: F64, length: F64) -> Text? {
+  (cane, rest) = (step.inputs[0], step.outputs.get(1))
+  if is_same_size(length, needed) {
+    return rest.map(name => "no clay is left of {cane} to become {name}")
+  }
+
+  if length < needed {
+    return "the slices need {millimeters_text_rounded_up(needed)} mm, and {cane} is only {millimeters_text_rounded_down(length)} mm long"
+  }
+
+  left = "{millimeters_text(length - needed)} mm of {cane} is left"
+  if not is_nearly_workable(length - needed) {
+    "{left}, but a piece's length has to be {workable_sizes}"
+  } else if rest is none {
+    "{left}, so name the rest after the sheet"
+  } else {
+    none
+  }
 }
 
 // Makes the sheet by the cuts, turns and joins that a potter would use, so it's traced as they are.
 pub fn lay(edit clay: Clay, block: FormId, slicing: Slicing) -> FormId {
   Slicing { columns, rows, thickness } = slicing
-  share = 1.0 / F64(columns * rows)
+  size = clay.size(block)
+  share = thickness / if is_same_size(size.z, slicing.length()) { slicing.length() } else { size.z }
   var strips = List<FormId>()
   for row in 0..rows {
     var strip = List<FormId>()
@@ -34,7 +73,6 @@ pub fn lay(edit clay: Clay, block: FormId, slicing: Slicing) -> FormId {
     strips.push(clay.join(strip, :width))
   }
 
-  face = clay.size(block)
   sheet = clay.join(strips, :length)
-  clay.true_up(sheet, vec3(F64(columns) * face.x, thickness, F64(rows) * face.y))
+  clay.true_up(sheet, vec3(F64(columns) * size.x, thickness, F64(rows) * size.y))
 }

@@ -46,9 +46,74 @@ test "a sheet keeps to the old rules on names and sizes" {
     ("tile can 2 x 2 into a", "there's no piece named can"),
     ("tile cane 2 x 2 into other", "there's already a piece named other"),
     ("tile cane 2 x 2 into a\nroll cane", "cane was used up on line 8"),
+    ("tile cane 2 x 2 thick 0.1 into a a", "there's already a piece named a"),
     ("tile cane 51 x 1 into a", "the piece's width would no longer be from 0.001 to 100000 mm"),
     ("tile cane 50 x 21 into a", "the piece's height would no longer be from 0.001 to 100000 mm"),
   )
 
   expect last_notes(cane + line) == message
+}
+
+test tiled {
+  "3 x 3 thick 7 into sheet rest"       => "3 x 3 slices, from 63 mm of cane\nsheet: block 120 x 90 x 7 mm, 144 g white\nrest: block 40 x 37 x 30 mm, 84 g white"
+  "3 x 3 thick 7 into sheet"            => "37 mm of cane is left, so name the rest after the sheet"
+  "3 x 3 thick 11.12 into sheet"        => "the slices need 100.1 mm, and cane is only 100 mm long"
+  "2 x 2 thick 25 into sheet rest"      => "no clay is left of cane to become rest"
+  "2 x 2 into sheet rest"               => "no clay is left of cane to become rest"
+  "1 x 1 thick 99.9995 into sheet rest" => "0.0005 mm of cane is left, but a piece's length has to be from 0.001 to 100000 mm"
+  "1 x 1 thick 99.9995 into sheet"      => "0.0005 mm of cane is left, but a piece's length has to be from 0.001 to 100000 mm"
+}
+
+type Few = Int where 1 <= it <= 12
+type Thousandths = Int where 1 <= it <= 600_000
+
+test "an exact fit leaves no rest, and a micron more or less isn't one" (
+  columns: Few,
+  rows: Few,
+  thickness: Thousandths,
+) {
+  // Cutting the cane from a longer one leaves some rounding in its length.
+  needed = F64(columns * rows * thickness + 1) / 1000.0 - 0.001
+  line = "tile cane {columns} x {rows} thick {F64(thickness) / 1000.0} into sheet"
+  (extra, names, answer) = each(
+    (0.0, "", "slices, from"),
+    (0.0, "rest", "no clay is left"),
+    (0.001, "", "0.001 mm of cane is left, so name"),
+    (0.001, "rest", "rest: block 9 x 0.001 x 9 mm"),
+    (-0.000_5, "", "the slices need"),
+  )
+
+  if needed + extra < 0.001 { return }
+  cane = "slab long red 9 x {needed + extra + 70.7} x 9\ncut long into end cane at 70.7"
+  expect last_notes("{cane}\n{line} {names}").contains(answer)
+}
+
+// A cane whose pattern changes in every direction. It's 100 long.
+const marbled = """
+  slab a white 120 x 60 x 9
+  slab b blue 120 x 60 x 5
+  stack a b as cane
+  slab c red 120 x 40 x 14
+  join cane c as cane by length
+  twist cane 200
+  slab d green 120 x 100 x 3
+  stack cane d as cane
+
+  """
+
+test "the sheet and the rest weigh what a cut would give, and the rest is that cut's" (
+  columns: Few,
+  rows: Few,
+  is_log: Bool,
+) {
+  cane = marbled + if is_log { "roll cane\n" } else { "" }
+  by_step = follow("{cane}tile cane {columns} x {rows} thick 0.625 into sheet rest").studio
+  by_hand = follow("{cane}cut cane into sheet rest at {F64(columns * rows) * 0.625}").studio
+  for name in ["sheet", "rest"] {
+    (piece, part) = (by_step.bench.look_at(name), by_hand.bench.look_at(name))
+    (shape, cut_shape) = (by_step.clay.shape(piece.form), by_hand.clay.shape(part.form))
+    expect piece.weights == part.weights
+    expect (shape.volume() / cut_shape.volume()).is_near(1.0, 1e-12)
+    expect name == "sheet" or shape == cut_shape
+  }
 }
