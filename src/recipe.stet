@@ -4,7 +4,7 @@ import vectors { vec3 }
 import ./clay { Quarters, Spread }
 import ./scales
 import ./space { Axis }
-import ./steps { Action, Instruction, Position, Slice, Step, Tiling, Work }
+import ./steps { Action, Instruction, Layout, Position, Slice, Step, Tiling, Work }
 import ./weights { ColorId }
 import ./words { Words }
 
@@ -157,10 +157,19 @@ fn read_tile(edit words: Words) -> Step {
   words.keyword("x")
   rows = words.count("rows")
   thickness: F64? = if words.accept("thick") { words.millimeters() } else { none }
+  layout = read_layout(edit words)
   words.keyword("into")
   var outputs: List<Text> = [words.name()]
   if not words.is_done() { outputs.push(words.name()) }
-  step(words, [input], outputs, :tile(Tiling { columns, rows, thickness }))
+  step(words, [input], outputs, :tile(Tiling { columns, rows, thickness, layout }))
+}
+
+fn read_layout(edit words: Words) -> Layout? {
+  for layout in Layout.all {
+    if words.accept(layout.name) { return layout }
+  }
+
+  none
 }
 
 // The worked piece keeps its name.

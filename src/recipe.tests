@@ -21,6 +21,8 @@ test "each kind of step is read" {
   expect meaning("tile a 5 x 4 into b") == ("a", "b", :tile(Tiling { columns: 5, rows: 4 }))
   expect meaning("tile thick 1 x 100 thick 2.5 into tile thick")
     == ("thick", "tile thick", :tile(Tiling { columns: 1, rows: 100, thickness: 2.5 }))
+  expect meaning("tile woven 2 x 3 woven into woven")
+    == ("woven", "woven", :tile(Tiling { columns: 2, rows: 3, layout: :woven }))
   expect meaning("flatten a to 2.5") == ("a", "a", :work(:flatten(2.5, :both_ways)))
   expect meaning("flatten a to 3 keeping length")
     == ("a", "a", :work(:flatten(3.0, :keeping_length)))
@@ -55,30 +57,32 @@ fn complaint(line: Str) -> Text {
 }
 
 test complaint {
-  "color white red"             => "2: there's already a color named white"
-  "color glass #fff8"           => `2: expected a solid shade such as #2b4c8c or navy, but found "#fff8"`
-  "slab a red 1 x 1 x 1"        => `2: expected a color from an earlier line, but found "red"`
-  "slab a white 1 x 0 x 1"      => `2: expected a size from 0.001 to 100000 mm, but found "0"`
-  "slab a white 1 x 1"          => `2: expected "x", but found the end of the line`
-  "stretch a to nan"            => `2: expected a size from 0.001 to 100000 mm, but found "nan"`
-  "stack a as b"                => `2: expected a name, but found "as"`
-  "stack a b as c by width"     => `2: expected the end of the line, but found "by"`
-  "halve a into b c d"          => `2: expected the end of the line, but found "d"`
-  "cut a into b c by depth"     => `2: expected width, height or length, but found "depth"`
-  "cut a into b c at 1 2"       => "2: 2 pieces need 1 cut, not 2"
-  "cut a into b c at 1e999"     => `2: expected a position such as 12 or 25%, but found "1e999"`
-  "flatten a to 2 keeping all"  => `2: expected width or length, but found "all"`
-  "twist a 1e9"                 => `2: expected an angle from -360000 to 360000 degrees, but found "1e9"`
-  "slice a tilt 91"             => `2: expected an angle from -90 to 90 degrees, but found "91"`
-  "tile a 0 x 2 into b"         => `2: expected a whole number of columns from 1 to 100, but found "0"`
-  "tile a 2.5 x 2 into b"       => `2: expected a whole number of columns from 1 to 100, but found "2.5"`
-  "tile a 2 x 101 into b"       => `2: expected a whole number of rows from 1 to 100, but found "101"`
-  "tile a 2 x 2"                => `2: expected "into", but found the end of the line`
-  "tile a 2 x 2 thick 0 into b" => `2: expected a size from 0.001 to 100000 mm, but found "0"`
-  "tile a 2 x 2 into b c d"     => `2: expected the end of the line, but found "d"`
-  "roll"                        => "2: expected a name, but found the end of the line"
-  "turn a 45"                   => `2: expected a multiple of 90 degrees, but found "45"`
-  "roll a\u{1b}"                => "2: there's a character that can't be printed"
+  "color white red"                    => "2: there's already a color named white"
+  "color glass #fff8"                  => `2: expected a solid shade such as #2b4c8c or navy, but found "#fff8"`
+  "slab a red 1 x 1 x 1"               => `2: expected a color from an earlier line, but found "red"`
+  "slab a white 1 x 0 x 1"             => `2: expected a size from 0.001 to 100000 mm, but found "0"`
+  "slab a white 1 x 1"                 => `2: expected "x", but found the end of the line`
+  "stretch a to nan"                   => `2: expected a size from 0.001 to 100000 mm, but found "nan"`
+  "stack a as b"                       => `2: expected a name, but found "as"`
+  "stack a b as c by width"            => `2: expected the end of the line, but found "by"`
+  "halve a into b c d"                 => `2: expected the end of the line, but found "d"`
+  "cut a into b c by depth"            => `2: expected width, height or length, but found "depth"`
+  "cut a into b c at 1 2"              => "2: 2 pieces need 1 cut, not 2"
+  "cut a into b c at 1e999"            => `2: expected a position such as 12 or 25%, but found "1e999"`
+  "flatten a to 2 keeping all"         => `2: expected width or length, but found "all"`
+  "twist a 1e9"                        => `2: expected an angle from -360000 to 360000 degrees, but found "1e9"`
+  "slice a tilt 91"                    => `2: expected an angle from -90 to 90 degrees, but found "91"`
+  "tile a 0 x 2 into b"                => `2: expected a whole number of columns from 1 to 100, but found "0"`
+  "tile a 2.5 x 2 into b"              => `2: expected a whole number of columns from 1 to 100, but found "2.5"`
+  "tile a 2 x 101 into b"              => `2: expected a whole number of rows from 1 to 100, but found "101"`
+  "tile a 2 x 2"                       => `2: expected "into", but found the end of the line`
+  "tile a 2 x 2 thick 0 into b"        => `2: expected a size from 0.001 to 100000 mm, but found "0"`
+  "tile a 2 x 2 into b c d"            => `2: expected the end of the line, but found "d"`
+  "tile a 2 x 2 woven mirrored into b" => `2: expected "into", but found "mirrored"`
+  "tile a 2 x 2 woven thick 1 into b"  => `2: expected "into", but found "thick"`
+  "roll"                               => "2: expected a name, but found the end of the line"
+  "turn a 45"                          => `2: expected a multiple of 90 degrees, but found "45"`
+  "roll a\u{1b}"                       => "2: there's a character that can't be printed"
 }
 
 expect complaint("knead a").starts_with("2: expected one of color, slab, stack, ")

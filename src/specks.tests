@@ -23,7 +23,8 @@ pub type Others = List<Other> where 1 <= it.size <= 3
 
 // Nine of each is enough for odd and even columns and rows, at the edges and between them. If
 // there's a number of tenths, the slices take that much of the length and leave a rest.
-pub data Sheet { columns: Amount, rows: Amount, tenths: Amount? }
+pub data Sheet { columns: Amount, rows: Amount, tenths: Amount?, pattern: Pattern }
+pub type Pattern = plain | mirrored | woven | staggered
 
 pub type Move =
   | add_slab(Way, thickness: Amount, goes_first: Bool)
@@ -210,15 +211,19 @@ fn Model.cut(edit self, way: Way, knives: [F64], number: Int) -> Text {
   "cut it into {names.join(" ")} by {way.name}"
 }
 
+pub fn Pattern.word(self) -> Text {
+  if self == :plain { "" } else { @name }
+}
+
 // Keeps the sheet or the rest, whichever has the speck, and returns the recipe's line.
 fn Model.tile(edit self, sheet: Sheet, scrap: Str) -> Text {
-  Sheet { columns, rows, tenths } = sheet
+  Sheet { columns, rows, tenths, pattern } = sheet
   var squared = copy self
   squared.knock_square()
   [width, height, length] = copy squared.size
   taken = length * F64(tenths else 10) / 10.0
   thickness = taken / F64(columns * rows)
-  line = "tile it {columns} x {rows}{if tenths is none { "" } else { " thick {thickness}" }} into"
+  line = "tile it {columns} x {rows}{if tenths is none { "" } else { " thick {thickness}" }} {pattern.word()} into"
   sheet_size = [F64(columns) * width, thickness, F64(rows) * height]
   for side in sheet_size { @note_part(side) }
   if tenths is not none {
@@ -236,10 +241,17 @@ fn Model.tile(edit self, sheet: Sheet, scrap: Str) -> Text {
   (column, row) = (number % columns + 1, number / columns + 1)
 
   // These are from the middle of the slice, as it lies face up.
-  (right, back, up) = (@speck[0], @speck[1], (F64(number) + 0.5) * thickness - from_front)
+  var right = @speck[0], back = @speck[1], up = (F64(number) + 0.5) * thickness - from_front
+  if pattern == :mirrored and column % 2 == 0 { (right, up) = (-right, -up) }
+  if pattern == :mirrored and row % 2 == 0 { (back, up) = (-back, -up) }
+  if pattern == :woven and (column + row) % 2 == 1 { (right, back) = (back, -right) }
 
   @size = sheet_size
-  from_left = (F64(column) - 0.5) * width + right
+  var from_left = (F64(column) - 0.5) * width + right
+  if pattern == :staggered and row % 2 == 0 {
+    from_left = (from_left + width / 2.0).floor_mod(@size[0])
+  }
+
   @speck = [from_left - @size[0] / 2.0, up, (F64(row) - 0.5) * height + back - @size[2] / 2.0]
   if tenths is none { "{line} it" } else { "{line} it {scrap}" }
 }
@@ -294,7 +306,11 @@ pub fn Model.make(edit self, move: Move, number: Int) -> Text {
       knives = [F64(first) / 20.0, F64(second + 10) / 20.0]
       "{@cut(way, knives, number)} at {knives[0] * extent} {knives[1] * extent}"
     }
-    :tile(sheet) => @tile(sheet, "scrap{number}")
+    :tile(sheet) => {
+      if sheet.pattern != :woven { return @tile(sheet, "scrap{number}") }
+      squaring = @make(:square, number)
+      if @is_allowed() { "{squaring}\n{@tile(sheet, "scrap{number}")}" } else { squaring }
+    }
     :flatten(height, keeping) => {
       @flatten(F64(height), keeping)
       "flatten it to {height}{if keeping == :neither { "" } else { " keeping {keeping.name}" }}"

@@ -31,7 +31,10 @@ pub fn Action.fits(self, inputs: Size, outputs: Size) -> Bool {
 }
 
 // How to slice a piece and lay the slices out as a sheet. With no thickness, it's all sliced.
-pub data Tiling { columns: Count, rows: Count, thickness: F64? = none }
+pub data Tiling { columns: Count, rows: Count, thickness: F64? = none, layout: Layout? = none }
+
+// With no layout, every slice lies the same way.
+pub type Layout = mirrored | woven | staggered
 
 // How many columns or rows a sheet has.
 pub type Count = Int where 1 <= it <= 100

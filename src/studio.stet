@@ -246,7 +246,7 @@ fn cut(edit clay: Clay, piece: FormId, axis: Axis, knives: [Position], line: Int
 fn tile(edit clay: Clay, cane: Piece, tiling: Tiling, step: Step) -> Made {
   block = clay.as_block(cane.form)
   slicing = tiles.plan(step, tiling, clay.size(block))
-  sheet = tiles.lay(edit clay, block, slicing)
+  sheet = tiles.lay(edit clay, block, slicing, tiling.layout)
   if step.outputs.size == 1 {
     return Made { pieces: [Piece { form: sheet, weights: cane.weights }], slicing }
   }

@@ -4,7 +4,7 @@ import ./clay { Clay, FormId }
 import ./space {
   Vector, millimeters_text, millimeters_text_rounded_down, millimeters_text_rounded_up,
 }
-import ./steps { Count, Mistake, Step, Tiling, is_nearly_workable, workable_sizes }
+import ./steps { Count, Layout, Mistake, Step, Tiling, is_nearly_workable, workable_sizes }
 
 // How a cane is sliced. The thickness is in millimeters.
 pub data Slicing { columns: Count, rows: Count, thickness: F64 }
@@ -19,6 +19,12 @@ fn is_same_size(a: F64, b: F64) -> Bool { (a - b).abs() <= slack(a) }
 
 // Works out the slices for a block of this size.
 pub fn plan(step: Step, tiling: Tiling, size: Vector) -> Slicing {
+  if tiling.layout is some(:woven) and not is_same_size(size.x, size.y) {
+    cane = step.inputs[0]
+    message = "woven slices have to be square, so put \"square {cane}\" before this line"
+    fail Mistake { line: step.line, message }
+  }
+
   Tiling { columns, rows, .. } = tiling
   slicing = Slicing {
     columns,
@@ -55,24 +61,46 @@ fn length_problem(step: Step, needed: F64, length: F64) -> Text? {
 }
 
 // Makes the sheet by the cuts, turns and joins that a potter would use, so it's traced as they are.
-pub fn lay(edit clay: Clay, block: FormId, slicing: Slicing) -> FormId {
+pub fn lay(edit clay: Clay, block: FormId, slicing: Slicing, layout: Layout?) -> FormId {
   Slicing { columns, rows, thickness } = slicing
   size = clay.size(block)
   share = thickness / if is_same_size(size.z, slicing.length()) { slicing.length() } else { size.z }
   var strips = List<FormId>()
-  for row in 0..rows {
+  for row in 1..=rows {
     var strip = List<FormId>()
-    for column in 0..columns {
-      number = row * columns + column
-      slice = clay.portion(block, :length, share * F64(number), share * F64(number + 1))
-
-      // Its top edge goes to the back, which leaves its front face up.
-      strip.push(clay.turn(slice, :width, 1))
+    for column in 1..=columns {
+      number = (row - 1) * columns + column
+      slice = clay.portion(block, :length, share * F64(number - 1), share * F64(number))
+      strip.push(lay_slice(edit clay, slice, column, row, layout))
     }
 
+    if layout is some(:staggered) and row % 2 == 0 { stagger(edit clay, edit strip) }
     strips.push(clay.join(strip, :width))
   }
 
   sheet = clay.join(strips, :length)
   clay.true_up(sheet, vec3(F64(columns) * size.x, thickness, F64(rows) * size.y))
+}
+
+// Columns and rows count from 1.
+fn lay_slice(edit clay: Clay, slice: FormId, column: Int, row: Int, layout: Layout?) -> FormId {
+  // Its top edge goes to the back, which leaves its front face up.
+  var laid = clay.turn(slice, :width, 1)
+  match layout {
+    some(:mirrored) => {
+      if column % 2 == 0 { laid = clay.turn(laid, :length, 2) }
+      if row % 2 == 0 { laid = clay.turn(laid, :width, 2) }
+    }
+    some(:woven) => if (column + row) % 2 == 1 { laid = clay.turn(laid, :height, 1) }
+    some(:staggered) | none => {}
+  }
+
+  laid
+}
+
+// Moves a row right by half a slice, and fills the gap with the half that would overhang.
+fn stagger(edit clay: Clay, edit strip: List<FormId>) {
+  last = strip.pop() else panic("a row has a slice")
+  strip.push(clay.portion(last, :width, 0.0, 0.5))
+  strip.insert(0, clay.portion(last, :width, 0.5, 1.0))
 }

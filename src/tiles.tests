@@ -1,6 +1,10 @@
+import vectors { vec3 }
 import ./recipe
 import ./report
+import ./sampling
 import ./session { Session }
+import ./space { Axis }
+import ./specks { Pattern }
 
 const palette = """
   color white #ffffff
@@ -59,6 +63,7 @@ test tiled {
   "3 x 3 thick 7 into sheet"            => "37 mm of cane is left, so name the rest after the sheet"
   "3 x 3 thick 11.12 into sheet"        => "the slices need 100.1 mm, and cane is only 100 mm long"
   "2 x 2 thick 25 into sheet rest"      => "no clay is left of cane to become rest"
+  "2 x 2 woven into sheet"              => `woven slices have to be square, so put "square cane" before this line`
   "2 x 2 into sheet rest"               => "no clay is left of cane to become rest"
   "1 x 1 thick 99.9995 into sheet rest" => "0.0005 mm of cane is left, but a piece's length has to be from 0.001 to 100000 mm"
   "1 x 1 thick 99.9995 into sheet"      => "0.0005 mm of cane is left, but a piece's length has to be from 0.001 to 100000 mm"
@@ -116,4 +121,75 @@ test "the sheet and the rest weigh what a cut would give, and the rest is that c
     expect (shape.volume() / cut_shape.volume()).is_near(1.0, 1e-12)
     expect name == "sheet" or shape == cut_shape
   }
+}
+
+test "slices that are square but for rounding can be woven" {
+  cane = "slab a red 0.3 x 8 x 0.1\nslab b red 0.3 x 8 x 0.2\nstack a b as cane\n"
+  expect last_notes("{cane}tile cane 2 x 2 woven into sheet").contains("block 0.6 x 0.6 x 2 mm")
+}
+
+// The recipe that does a tile step's work by hand, with slices that are 3 mm thick.
+fn tiling_by_hand(columns: Int, rows: Int, pattern: Pattern) -> Text {
+  names = List.filled_by(columns * rows, at => "s{at + 1}")
+  places = List.filled_by(columns * rows, at => "{3 * (at + 1)}")
+  var text = "cut cane into {names.join(" ")} rest at {places.join(" ")}\n"
+  for row in 1..=rows {
+    var strip = copy names[(row - 1) * columns..row * columns]
+    for at, name in strip {
+      text.add("turn {name} 90 about width\n")
+      if pattern == :mirrored and at % 2 == 1 { text.add("flip {name}\n") }
+      if pattern == :mirrored and row % 2 == 0 { text.add("turn {name} 180 about width\n") }
+      if pattern == :woven and (at + row) % 2 == 0 { text.add("turn {name} 90 about height\n") }
+    }
+
+    if pattern == :staggered and row % 2 == 0 {
+      text.add("halve {strip[columns - 1]} into {strip[columns - 1]} overhang by width\n")
+      strip.insert(0, "overhang")
+    }
+
+    text.add("join {strip.join(" ")} as row{row}\n")
+  }
+
+  text + "join {List.filled_by(rows, at => "row{at + 1}").join(" ")} as sheet by length"
+}
+
+test "the sheet is, right through, what cutting, turning and joining by hand give" {
+  (pattern, (columns, rows)) = (each(Pattern.all), each((2, 3), (5, 4)))
+  cane = marbled + each("square cane\n", "roll cane\n")
+  line = "tile cane {columns} x {rows} thick 3 {pattern.word()} into sheet rest"
+  by_step = follow(cane + line).studio
+  by_hand = follow(cane + tiling_by_hand(columns, rows, pattern)).studio
+  (sheet, joined) = (by_step.bench.look_at("sheet").form, by_hand.bench.look_at("sheet").form)
+  expect (by_step.clay.size(sheet) - by_hand.clay.size(joined)).length() < 1e-9
+  for index in 0..2000 {
+    point = sampling.point(:block, index)
+    (origin, expected) = (by_step.clay.trace(sheet, point), by_hand.clay.trace(joined, point))
+    expect origin.lump == expected.lump and (origin.point - expected.point).length() < 1e-6
+  }
+}
+
+test "every slice is in the sheet once, and none is reflected" {
+  (pattern, (columns, rows)) = (each(Pattern.all), each((1, 1), (1, 4), (3, 1), (7, 6), (100, 100)))
+  line = "tile cane {columns} x {rows} {pattern.word()} into sheet"
+  studio = follow("slab cane red 30 x 500 x 30\n{line}").studio
+  sheet = studio.bench.look_at("sheet").form
+
+  // Counts the halves of slices, since staggering parts some of them.
+  var halves = List.filled(columns * rows, 0)
+  for row in 0..rows {
+    for half in 0..2 * columns {
+      point = vec3((F64(half) + 0.5) / F64(columns) - 1.0, 0.1, F64(2 * row + 1) / F64(rows) - 1.0)
+      start = studio.clay.trace(sheet, point).point
+      number = ((start.z + 1.0) / 2.0 * F64(halves.size)).floor().to_int() else panic("it's finite")
+      halves[number] += 1
+
+      // Steps along the three axes keep their handedness.
+      moves = Axis.all.map(
+        axis => studio.clay.trace(sheet, point + axis.direction().scale(1e-3)).point - start
+      )
+      expect moves[0].cross(moves[1]).dot(moves[2]) > 0.0
+    }
+  }
+
+  expect halves.all(count => count == 2)
 }
