@@ -4,7 +4,7 @@ import vectors { vec3 }
 import ./clay { Quarters, Spread }
 import ./scales
 import ./space { Axis }
-import ./steps { Action, Instruction, Layout, Position, Slice, Step, Tiling, Work }
+import ./steps { Action, Extent, Instruction, Layout, Position, Slice, Step, Tiling, Work }
 import ./weights { ColorId }
 import ./words { Words }
 
@@ -153,15 +153,27 @@ fn even_knives(parts: Size) -> List<Position> {
 
 fn read_tile(edit words: Words) -> Step {
   input = words.name()
-  columns = words.count("columns")
-  words.keyword("x")
-  rows = words.count("rows")
-  thickness: F64? = if words.accept("thick") { words.millimeters() } else { none }
+  extent = read_extent(edit words)
+  if extent is :covering(_, _) { words.keyword("thick") }
+  has_thickness = extent is :covering(_, _) or words.accept("thick")
+  thickness: F64? = if has_thickness { words.millimeters() } else { none }
   layout = read_layout(edit words)
   words.keyword("into")
   var outputs: List<Text> = [words.name()]
   if not words.is_done() { outputs.push(words.name()) }
-  step(words, [input], outputs, :tile(Tiling { columns, rows, thickness, layout }))
+  step(words, [input], outputs, :tile(Tiling { extent, thickness, layout }))
+}
+
+fn read_extent(edit words: Words) -> Extent {
+  if words.accept("covering") {
+    width = words.millimeters()
+    words.keyword("x")
+    return :covering(width, words.millimeters())
+  }
+
+  columns = words.count("columns")
+  words.keyword("x")
+  :counted(columns, words.count("rows"))
 }
 
 fn read_layout(edit words: Words) -> Layout? {

@@ -18,11 +18,17 @@ test "each kind of step is read" {
     == ("a", "b c d e", :cut(:length, [:percent(25.0), :percent(50.0), :percent(75.0)]))
   expect meaning("cut a into b c d by height at 2 80%")
     == ("a", "b c d", :cut(:height, [:millimeters(2.0), :percent(80.0)]))
-  expect meaning("tile a 5 x 4 into b") == ("a", "b", :tile(Tiling { columns: 5, rows: 4 }))
+  expect meaning("tile a 5 x 4 into b") == ("a", "b", :tile(Tiling { extent: :counted(5, 4) }))
   expect meaning("tile thick 1 x 100 thick 2.5 into tile thick")
-    == ("thick", "tile thick", :tile(Tiling { columns: 1, rows: 100, thickness: 2.5 }))
+    == ("thick", "tile thick", :tile(Tiling { extent: :counted(1, 100), thickness: 2.5 }))
   expect meaning("tile woven 2 x 3 woven into woven")
-    == ("woven", "woven", :tile(Tiling { columns: 2, rows: 3, layout: :woven }))
+    == ("woven", "woven", :tile(Tiling { extent: :counted(2, 3), layout: :woven }))
+  expect meaning("tile covering covering 20 x 1.5 thick 4 staggered into b")
+    == (
+      "covering",
+      "b",
+      :tile(Tiling { extent: :covering(20.0, 1.5), thickness: 4.0, layout: :staggered }),
+    )
   expect meaning("flatten a to 2.5") == ("a", "a", :work(:flatten(2.5, :both_ways)))
   expect meaning("flatten a to 3 keeping length")
     == ("a", "a", :work(:flatten(3.0, :keeping_length)))
@@ -80,6 +86,7 @@ test complaint {
   "tile a 2 x 2 into b c d"            => `2: expected the end of the line, but found "d"`
   "tile a 2 x 2 woven mirrored into b" => `2: expected "into", but found "mirrored"`
   "tile a 2 x 2 woven thick 1 into b"  => `2: expected "into", but found "thick"`
+  "tile a covering 9 x 9 into b"       => `2: expected "thick", but found "into"`
   "roll"                               => "2: expected a name, but found the end of the line"
   "turn a 45"                          => `2: expected a multiple of 90 degrees, but found "45"`
   "roll a\u{1b}"                       => "2: there's a character that can't be printed"

@@ -31,7 +31,10 @@ pub fn Action.fits(self, inputs: Size, outputs: Size) -> Bool {
 }
 
 // How to slice a piece and lay the slices out as a sheet. With no thickness, it's all sliced.
-pub data Tiling { columns: Count, rows: Count, thickness: F64? = none, layout: Layout? = none }
+pub data Tiling { extent: Extent, thickness: F64? = none, layout: Layout? = none }
+
+// How big a sheet is to be: so many slices, or enough to reach so many millimeters.
+pub type Extent = counted(columns: Count, rows: Count) | covering(width: F64, length: F64)
 
 // With no layout, every slice lies the same way.
 pub type Layout = mirrored | woven | staggered

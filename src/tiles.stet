@@ -4,7 +4,9 @@ import ./clay { Clay, FormId }
 import ./space {
   Vector, millimeters_text, millimeters_text_rounded_down, millimeters_text_rounded_up,
 }
-import ./steps { Count, Layout, Mistake, Step, Tiling, is_nearly_workable, workable_sizes }
+import ./steps {
+  Count, Layout, Mistake, Step, Tiling, allowed_counts, is_nearly_workable, workable_sizes,
+}
 
 // How a cane is sliced. The thickness is in millimeters.
 pub data Slicing { columns: Count, rows: Count, thickness: F64 }
@@ -25,7 +27,14 @@ pub fn plan(step: Step, tiling: Tiling, size: Vector) -> Slicing {
     fail Mistake { line: step.line, message }
   }
 
-  Tiling { columns, rows, .. } = tiling
+  (columns, rows) = match tiling.extent {
+    :counted(across, back) => (across, back)
+    :covering(width, length) => (
+      count_to_reach(width, size.x, "columns", step.line),
+      count_to_reach(length, size.y, "rows", step.line),
+    )
+  }
+
   slicing = Slicing {
     columns,
     rows,
@@ -37,6 +46,15 @@ pub fn plan(step: Step, tiling: Tiling, size: Vector) -> Slicing {
   }
 
   slicing
+}
+
+// The fewest slices with this side that reach the distance.
+fn count_to_reach(distance: F64, side: F64, things: Str, line: Int) -> Count {
+  count = (distance / (side + slack(side))).ceil().to_int() else panic("both are workable sizes")
+  Count.of(count) else fail Mistake {
+    line,
+    message: "that takes {count} {things}, but there have to be {allowed_counts}",
+  }
 }
 
 // The cane has to be long enough, and the step has to name a rest just when there is one.

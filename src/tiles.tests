@@ -59,14 +59,17 @@ test "a sheet keeps to the old rules on names and sizes" {
 }
 
 test tiled {
-  "3 x 3 thick 7 into sheet rest"       => "3 x 3 slices, from 63 mm of cane\nsheet: block 120 x 90 x 7 mm, 144 g white\nrest: block 40 x 37 x 30 mm, 84 g white"
-  "3 x 3 thick 7 into sheet"            => "37 mm of cane is left, so name the rest after the sheet"
-  "3 x 3 thick 11.12 into sheet"        => "the slices need 100.1 mm, and cane is only 100 mm long"
-  "2 x 2 thick 25 into sheet rest"      => "no clay is left of cane to become rest"
-  "2 x 2 woven into sheet"              => `woven slices have to be square, so put "square cane" before this line`
-  "2 x 2 into sheet rest"               => "no clay is left of cane to become rest"
-  "1 x 1 thick 99.9995 into sheet rest" => "0.0005 mm of cane is left, but a piece's length has to be from 0.001 to 100000 mm"
-  "1 x 1 thick 99.9995 into sheet"      => "0.0005 mm of cane is left, but a piece's length has to be from 0.001 to 100000 mm"
+  "3 x 3 thick 7 into sheet rest"                 => "3 x 3 slices, from 63 mm of cane\nsheet: block 120 x 90 x 7 mm, 144 g white\nrest: block 40 x 37 x 30 mm, 84 g white"
+  "3 x 3 thick 7 into sheet"                      => "37 mm of cane is left, so name the rest after the sheet"
+  "3 x 3 thick 11.12 into sheet"                  => "the slices need 100.1 mm, and cane is only 100 mm long"
+  "2 x 2 thick 25 into sheet rest"                => "no clay is left of cane to become rest"
+  "covering 200 x 100 thick 6.5 into sheet rest"  => "the slices need 130 mm, and cane is only 100 mm long"
+  "covering 4000.1 x 1 thick 0.5 into sheet rest" => "that takes 101 columns, but there have to be from 1 to 100"
+  "covering 1 x 100000 thick 0.5 into sheet rest" => "that takes 3334 rows, but there have to be from 1 to 100"
+  "2 x 2 woven into sheet"                        => `woven slices have to be square, so put "square cane" before this line`
+  "2 x 2 into sheet rest"                         => "no clay is left of cane to become rest"
+  "1 x 1 thick 99.9995 into sheet rest"           => "0.0005 mm of cane is left, but a piece's length has to be from 0.001 to 100000 mm"
+  "1 x 1 thick 99.9995 into sheet"                => "0.0005 mm of cane is left, but a piece's length has to be from 0.001 to 100000 mm"
 }
 
 type Few = Int where 1 <= it <= 12
@@ -192,4 +195,18 @@ test "every slice is in the sheet once, and none is reflected" {
   }
 
   expect halves.all(count => count == 2)
+}
+
+test "a log covers by its squared sides, and an exact fit takes no extra column" (
+  count: Count,
+  side: Thousandths,
+  is_exact: Bool,
+) {
+  width = F64(side + 1) / 1000.0
+  reach = F64(count * (side + 1) - if is_exact { 0 } else { side }) / 1000.0
+  cane = "slab cane red {width} x 20000 x {width}\n{each("", "round cane")}\n"
+  expect last_notes("{cane}tile cane covering {reach} x {width} thick 1 into sheet rest")
+    .starts_with("{count} x 1 slices")
+  expect last_notes("{cane}tile cane covering {width} x {reach} thick 1 into sheet rest")
+    .starts_with("1 x {count} slices")
 }
