@@ -6,6 +6,7 @@ import ./report
 import ./session { Session }
 import ./slices { Plane }
 import ./space { Axis }
+import ./steps { Action }
 import ./views
 
 // An SVG has captions, and a PPM has just the pixels.
@@ -41,12 +42,10 @@ fn step_card(session: Session, warning: Warning?, index: Size, resolution: Resol
     picture: views.draw(clay, forms, axis, shades(session), resolution),
   }
 
-  // A plain skin can hide all that a step did. A slab hides nothing, and a cut shows its own faces.
-  if outcome.step.action is :join(_) | :work(_) {
-    middle = Plane { axis: :length, fraction: 0.5 }
-    inside = slices.draw(clay, forms[0], middle, shades(session), (2 * resolution).ceil_div(3))
-    card.picture = card.picture.beside(inside, resolution / 15)
-    card.notes.push("The outside, and a slice halfway along the length")
+  if second_view(outcome.step.action) is some((plane, caption)) {
+    slice = slices.draw(clay, forms[0], plane, shades(session), (2 * resolution).ceil_div(3))
+    card.picture = card.picture.beside(slice, resolution / 15)
+    card.notes.push("The outside, and {caption}")
   }
 
   if warning is some(thin) and thin.step == index {
@@ -54,6 +53,16 @@ fn step_card(session: Session, warning: Warning?, index: Size, resolution: Resol
   }
 
   card
+}
+
+// A plain skin can hide all that a step did. A slab hides nothing, and a cut shows its own faces.
+fn second_view(action: Action) -> (Plane, Text)? {
+  match action {
+    :join(_) | :work(_) =>
+      (Plane { axis: :length, fraction: 0.5 }, "a slice halfway along the length")
+    :tile(_) => (Plane { axis: :height, fraction: 1.0 }, "the sheet from straight above")
+    :slab(_, _, _) | :cut(_, _) => none
+  }
 }
 
 fn slice_card(session: Session, index: Size, resolution: Resolution) -> Card {

@@ -229,3 +229,47 @@ test "a slice along any seam shows just the slab on the far side of it" (
       == [primaries[if is_next_farther { next } else { next - 1 }]]
   }
 }
+
+test "a tile step's picture ends with the sheet from above, showing each slice's upper face" {
+  // Each slice is red in front and blue behind, under a green top edge that's a third of its
+  // height.
+  cane = """
+    color red #f00
+    color blue #00f
+    color green #0f0
+    slab a red 15 x 4 x 10
+    slab b blue 15 x 4 x 10
+    cut a into a1 a2 a3 a4
+    cut b into b1 b2 b3 b4
+    join a1 b1 a2 b2 a3 b3 a4 b4 as cane by length
+    slab edge green 15 x 8 x 5
+    slab end green 15 x 90 x 15
+    stack cane edge as cane
+    join cane end as cane by length
+
+    """
+
+  (layout, expected) = each(
+    ("", "gggggg/rrrrrr/rrrrrr/gggggg/rrrrrr/rrrrrr"),
+    ("mirrored", "bbbrrr/bbbrrr/gggggg/gggggg/rrrbbb/rrrbbb"),
+    ("woven", "rrgggg/rrgrrr/rrgrrr/gggrrg/rrrrrg/rrrrrg"),
+  )
+
+  followed = session.follow(recipe.parse("{cane}tile cane 2 x 2 thick 2 {layout} into sheet rest"))
+  card = step_card(followed, none, followed.outcomes.size - 1, 9)
+  expect card.notes.first() == "2 x 2 slices, from 8 mm of cane"
+  expect card.notes.last() == "The outside, and the sheet from straight above"
+
+  letters = Map<Text, Text>.of_pairs([("#ff0000", "r"), ("#00ff00", "g"), ("#0000ff", "b")])
+  (left, top) = (card.picture.width - 6, (card.picture.height - 6) / 2)
+  rows = List.filled_by(6, row => {
+    List
+      .filled_by(
+        6,
+        column => Text(letters.get(card.picture.pixel(left + column, top + row)) else "?"),
+      )
+      .join("")
+  })
+
+  expect rows.join("/") == expected
+}

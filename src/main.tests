@@ -175,3 +175,12 @@ test "a recipe that can't be read" with scenarios {
       == CommandResult { exit_code: 2, stderr: "clay: \"x\": no such file or folder\n" }
   })
 }
+
+test "a sheet and its rest are both sampled for the warning" with scenarios {
+  (line, name) = each(("2 x 2 thick 0.1", "sheet"), ("2 x 2 thick 6.225", "rest"))
+  with_recipe("{cane}\ntile front {line} into sheet rest", () => {
+    report = run_command("in").stdout
+    expect report.contains("\nWarning: step 6 (line 8) is the first ")
+    expect report.contains("\n  In {name}, ") and report.contains(" is down to 0.1 mm.\n")
+  })
+}
