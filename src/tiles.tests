@@ -210,3 +210,143 @@ test "a log covers by its squared sides, and an exact fit takes no extra column"
   expect last_notes("{cane}tile cane covering {width} x {reach} thick 1 into sheet rest")
     .starts_with("1 x {count} slices")
 }
+
+// What the report says from the tile step on, up to the list of what's left.
+fn report_from_tiling(steps: Str) -> Text {
+  lines = report.text(follow(steps), none).lines()
+  start = lines.find_where(line => line.contains(": tile ")) else panic("nothing is tiled")
+  end = lines.find("") else panic("a blank line ends the steps")
+  lines[start..end].join("\n")
+}
+
+test "a rolled cane makes a mirrored plate, and its rest stays round" {
+  steps = """
+    slab a white 200 x 125 x 4
+    slab b blue 200 x 125 x 4
+    stack a b as cane
+    roll cane
+    tile cane 5 x 4 thick 5 mirrored into plate cane
+    slice plate by height at 100%
+    """
+
+  expect report_from_tiling(steps) == """
+    Step 5: tile cane 5 x 4 thick 5 mirrored into plate cane
+      5 x 4 slices, from 100 mm of cane
+      plate: block 200 x 160 x 5 mm, 152 g white + 152 g blue
+      cane: log 45.1 mm across and 25 long, 38 g white + 38 g blue
+    """
+}
+
+test "mirroring turns over the slices in even columns and rows, and those in both end face up" {
+  steps = """
+    slab a white 50 x 10 x 40
+    slab b blue 50 x 10 x 40
+    slab c white 50 x 10 x 40
+    slab d red 50 x 10 x 40
+    slab e white 50 x 10 x 40
+    slab f green 50 x 10 x 40
+    slab g white 50 x 10 x 40
+    slab h black 50 x 10 x 40
+    join a b c d e f g h as cane by length
+    tile cane 2 x 2 mirrored into sheet
+    halve sheet into under over by height
+    halve over into front back
+    halve front into left right by width
+    """
+
+  expect report_from_tiling(steps) == """
+    Step 10: tile cane 2 x 2 mirrored into sheet
+      2 x 2 slices, from 80 mm of cane
+      sheet: block 100 x 80 x 20 mm, 152 g white + 38 g blue + 38 g red + 38 g green + 38 g black
+    Step 11: halve sheet into under over by height
+      under: block 100 x 80 x 10 mm, 76 g white + 38 g blue + 38 g black
+      over: block 100 x 80 x 10 mm, 76 g white + 38 g red + 38 g green
+    Step 12: halve over into front back
+      front: block 100 x 40 x 10 mm, 38 g white + 38 g red
+      back: block 100 x 40 x 10 mm, 38 g white + 38 g green
+    Step 13: halve front into left right by width
+      left: block 50 x 40 x 10 mm, 38 g white
+      right: block 50 x 40 x 10 mm, 38 g red
+    """
+}
+
+test "mirrored slices meet edge to like edge" {
+  steps = """
+    slab a white 25 x 40 x 20
+    slab b blue 25 x 40 x 20
+    slab c red 25 x 40 x 20
+    slab d green 25 x 40 x 20
+    join a b as low
+    join c d as high
+    stack low high as cane
+    tile cane 2 x 2 mirrored into sheet
+    cut sheet into left band right by width at 25% 75%
+    cut band into front middle back at 25% 75%
+    """
+
+  expect report_from_tiling(steps) == """
+    Step 8: tile cane 2 x 2 mirrored into sheet
+      2 x 2 slices, from 40 mm of cane
+      sheet: block 100 x 80 x 10 mm, 38 g white + 38 g blue + 38 g red + 38 g green
+    Step 9: cut sheet into left band right by width at 25% 75%
+      left: block 25 x 80 x 10 mm, 19 g white + 19 g red
+      band: block 50 x 80 x 10 mm, 38 g blue + 38 g green
+      right: block 25 x 80 x 10 mm, 19 g white + 19 g red
+    Step 10: cut band into front middle back at 25% 75%
+      front: block 50 x 20 x 10 mm, 19 g blue
+      middle: block 50 x 40 x 10 mm, 38 g green
+      back: block 50 x 20 x 10 mm, 19 g blue
+    """
+}
+
+test "woven slices are turned clockwise" {
+  steps = """
+    slab a white 100 x 40 x 50
+    slab b blue 100 x 40 x 50
+    stack a b as cane
+    tile cane 2 x 2 thick 10 woven into sheet
+    halve sheet into front back
+    cut front into first inner outer by width at 100 150
+    halve first into near far
+    """
+
+  expect report_from_tiling(steps) == """
+    Step 4: tile cane 2 x 2 thick 10 woven into sheet
+      2 x 2 slices, from 40 mm of cane
+      sheet: block 200 x 200 x 10 mm, 380 g white + 380 g blue
+    Step 5: halve sheet into front back
+      front: block 200 x 100 x 10 mm, 190 g white + 190 g blue
+      back: block 200 x 100 x 10 mm, 190 g white + 190 g blue
+    Step 6: cut front into first inner outer by width at 100 150
+      first: block 100 x 100 x 10 mm, 95 g white + 95 g blue
+      inner: block 50 x 100 x 10 mm, 95 g white
+      outer: block 50 x 100 x 10 mm, 95 g blue
+    Step 7: halve first into near far
+      near: block 100 x 50 x 10 mm, 95 g white
+      far: block 100 x 50 x 10 mm, 95 g blue
+    """
+}
+
+test "a staggered row's overhang fills its gap" {
+  steps = """
+    slab a white 50 x 50 x 40
+    slab b blue 50 x 50 x 40
+    join a b as cane
+    tile cane covering 200 x 50 thick 10 staggered into sheet spare
+    cut sheet into edge body by width at 50
+    halve edge into front back
+    """
+
+  expect report_from_tiling(steps) == """
+    Step 4: tile cane covering 200 x 50 thick 10 staggered into sheet spare
+      2 x 2 slices, from 40 mm of cane
+      sheet: block 200 x 80 x 10 mm, 152 g white + 152 g blue
+      spare: block 100 x 10 x 40 mm, 38 g white + 38 g blue
+    Step 5: cut sheet into edge body by width at 50
+      edge: block 50 x 80 x 10 mm, 38 g white + 38 g blue
+      body: block 150 x 80 x 10 mm, 114 g white + 114 g blue
+    Step 6: halve edge into front back
+      front: block 50 x 40 x 10 mm, 38 g white
+      back: block 50 x 40 x 10 mm, 38 g blue
+    """
+}

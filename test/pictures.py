@@ -5,6 +5,7 @@ import os
 import re
 import struct
 import subprocess
+import time
 import zlib
 from pathlib import Path
 from xml.etree import ElementTree
@@ -43,7 +44,7 @@ def read_svg(path):
 
 def check_examples():
     """Each example's SVGs hold the same pixels as its PPMs, and only the kneaded one warns."""
-    for name, pictures in [("spiral", 15), ("flower", 21), ("kneaded", 18)]:
+    for name, pictures in [("spiral", 15), ("flower", 21), ("kneaded", 18), ("plate", 8)]:
         Path("in").write_text((EXAMPLES / f"{name}.clay").read_text())
         for format in ["svg", "ppm"]:
             report = clay("in", "--out", name, "--size", "100", "--format", format)
@@ -83,6 +84,30 @@ def check_largest():
     assert read_svg("large/slice-01.svg") == (4096, 4096, b"\xff\0\0" * 4096 * 4096)
 
 
+def check_largest_sheet():
+    """A sheet of 100 x 100 is drawn within a minute, and its colors match their weights."""
+    for layout in ["mirrored", "woven", "staggered"]:
+        Path("in").write_text(
+            f"""color red #ff0000
+            color blue #0000ff
+            slab a red 100 x 30000 x 3
+            slab b blue 100 x 30000 x 1
+            stack a b as it
+            roll it
+            tile it 100 x 100 thick 2 {layout} into sheet rest
+            slice sheet by height at 100%
+            """
+        )
+        start = time.monotonic()
+        report = clay("in", "--out", "sheet", "--format", "ppm")
+        assert time.monotonic() - start < 60
+        assert "sheet: block 2000 x 2000 x 2 mm, 11400 g red + 3800 g blue" in report, report
+        width, height, pixels = read_ppm("sheet/slice-01.ppm")
+        blue = sum(((byte / 255 + 0.055) / 1.055) ** 2.4 for byte in pixels[2::3])
+        assert abs(blue / (width * height) - 0.25) < 0.005, layout
+
+
 check_examples()
 check_weights_match_pictures()
 check_largest()
+check_largest_sheet()
