@@ -17,8 +17,8 @@ None.
 ## Other rules
 - Slabs count as steps, and colors and slices don't. There's one warning at most. If layers tie for the thinnest, it may name any of them.
 - A layer is a run of one color, so two white sheets that touch are one layer. The taper of a roll's feathered ends and its very core doesn't count as thinning. Nor does the sliver where a knife, a seam or the surface grazes a curved layer, however wide it is, or the corner of a bold patch. But a skin that's evenly thin, over a patch eight times as wide as it's thick, counts however it was made.
-- Each piece is sampled at 4,096 fixed points for the warning, so a layer that's a smaller share of it than that may be missed. A flat layer exactly at the chosen thickness isn't below it. A curved one is measured along straight lines, which can be off by a few percent, or a tenth for a thread with corners.
-- A slab's weight is rounded to the nearest gram, which may be 0. A cut shares each color by where 16,384 samples of each part find it, or by volume if none does. In finely kneaded clay that can be off by a percent or two. A color's odd grams go to the parts that rounding has cost the most so far, and in a tie to the earlier part, so equal parts weigh the same to within a gram. A share that's exactly half a gram over may still go either way if its cut isn't at a round percentage.
+- Each piece is sampled at 4,096 fixed points for the warning, so a layer that's a smaller share of it than that may be missed. So may a thread in a sheet of many slices, if its grid falls in step with those points. A flat layer exactly at the chosen thickness isn't below it. A curved one is measured along straight lines, which can be off by a few percent, or a tenth for a thread with corners.
+- A slab's weight is rounded to the nearest gram, which may be 0. A cut shares each color by where 16,384 samples of each part find it, or by volume if none does. In finely kneaded clay that can be off by a percent or two. Clay that has been tiled is sampled in five ways, so that a sheet's grid can't fool the scales. A color's odd grams go to the parts that rounding has cost the most so far, and in a tie to the earlier part, so equal parts weigh the same to within a gram. A share that's exactly half a gram over may still go either way if its cut isn't at a round percentage.
 - Every side of a piece stays between 0.001 mm and 100 m, a twist is at most 1,000 turns, and a slice leans at most 90 degrees.
 - A log stays round when it's stretched, twisted, cut or joined to other logs by length, or turned so that it still lies along the length. Before any other step it's knocked square, and a cut's places and the width that flattening keeps are measured after that.
 - A slice doesn't use up its piece, and one along a log doesn't knock it square. So it shows the round log's inside, which has another size and pattern than the face of a `cut` at the same place.

@@ -52,7 +52,7 @@ fn Shape.evened(self, outline: Outline) -> Shape {
   Shape { outline, size: vec3(side, side, @size.z) }
 }
 
-type Form { shape: Shape, source: Source }
+type Form { shape: Shape, source: Source, is_tiled: Bool }
 
 type Source =
   | lump(ColorId)
@@ -73,8 +73,17 @@ pub fn Clay.new() -> Clay { Clay {} }
 pub fn Clay.shape(self, form: FormId) -> Shape { @forms[form].shape }
 pub fn Clay.size(self, form: FormId) -> Vector { @shape(form).size }
 
-fn Clay.add(edit self, shape: Shape, take source: Source) -> FormId {
-  @forms.push(Form { shape, source })
+// Whether any of the piece's clay has been laid in a sheet of slices.
+pub fn Clay.is_tiled(self, form: FormId) -> Bool { @forms[form].is_tiled }
+
+fn Clay.add(edit self, shape: Shape, take source: Source, is_sheet: Bool = false) -> FormId {
+  was_tiled = match source {
+    :lump(_) => false
+    :resized(before) | :warped(before, _) | :cut_from(before, _, _) => @is_tiled(before)
+    :joined(_, parts) => parts.any(part => @is_tiled(part.form))
+  }
+
+  @forms.push(Form { shape, source, is_tiled: is_sheet or was_tiled })
   FormId.at(@forms, @forms.size - 1)
 }
 
@@ -143,9 +152,9 @@ pub fn Clay.stretch(edit self, piece: FormId, length: F64) -> FormId {
   @add(Shape { ..shape, size }, :resized(piece))
 }
 
-// Sets the size of a piece whose sides are known better than adding up its parts has left them.
-pub fn Clay.true_up(edit self, piece: FormId, size: Vector) -> FormId {
-  @add(Shape { ..@shape(piece), size }, :resized(piece))
+// Marks joined slices as a sheet, whose size is known better than adding them up has left it.
+pub fn Clay.finish_sheet(edit self, joined: FormId, size: Vector) -> FormId {
+  @add(Shape { outline: :block, size }, :resized(joined), is_sheet: true)
 }
 
 pub fn Clay.square(edit self, piece: FormId) -> FormId {

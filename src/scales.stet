@@ -80,13 +80,30 @@ fn holdings_of(clay: Clay, whole: Weights, parts: [FormId]) -> List<Holding> {
 }
 
 fn holding(clay: Clay, part: FormId, whole_volume: F64, color_count: Size) -> Holding {
-  shape = clay.shape(part)
-  var samples = List<Size>.filled(color_count, 0)
-  for index in 0..samples_per_part {
-    samples[clay.trace(part, sampling.point(shape.outline, index)).color] += 1
+  var samples = count_samples(clay, part, color_count, sampling.usual_stride)
+
+  // The usual samples can all land on one line across a sheet's slices. So a count that's further
+  // from the median of five than noise would put it gives way to that median.
+  if clay.is_tiled(part) {
+    others = sampling.other_strides.map(stride => count_samples(clay, part, color_count, stride))
+    for color in 0..color_count {
+      counts = (others.map(other => other[color]) + [samples[color]]).sorted()
+      median = counts[counts.size / 2]
+      if 2 * (samples[color] - median).abs() > median.isqrt() { samples[color] = median }
+    }
   }
 
-  Holding { fraction: shape.volume() / whole_volume, samples }
+  Holding { fraction: clay.shape(part).volume() / whole_volume, samples }
+}
+
+fn count_samples(clay: Clay, part: FormId, color_count: Size, stride: Vector) -> List<Size> {
+  outline = clay.shape(part).outline
+  var samples = List<Size>.filled(color_count, 0)
+  for index in 0..samples_per_part {
+    samples[clay.trace(part, sampling.point(outline, index, stride)).color] += 1
+  }
+
+  samples
 }
 
 // A color that's too scarce for any sample to meet is shared by volume.

@@ -97,7 +97,7 @@ pub fn lay(edit clay: Clay, block: FormId, slicing: Slicing, layout: Layout?) ->
   }
 
   sheet = clay.join(strips, :length)
-  clay.true_up(sheet, vec3(F64(columns) * size.x, thickness, F64(rows) * size.y))
+  clay.finish_sheet(sheet, vec3(F64(columns) * size.x, thickness, F64(rows) * size.y))
 }
 
 // Columns and rows count from 1.

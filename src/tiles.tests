@@ -350,3 +350,32 @@ test "a staggered row's overhang fills its gap" {
       back: block 50 x 40 x 10 mm, 38 g blue
     """
 }
+
+// Cuts a checkered sheet between two of its rows, after these steps. Both parts are half white.
+fn expect_even_checks(columns: Int, front_rows: Int, back_rows: Int, steps: Str) {
+  bars = [("a", "white"), ("b", "blue"), ("c", "blue"), ("d", "white")]
+  slabs = bars.map(((name, color)) => "slab {name} {color} 20 x 20000 x 20\n").join("")
+  cane = "{slabs}join a b as low\njoin c d as high\nstack low high as it\n"
+  rows = front_rows + back_rows
+  knife = 100.0 * F64(front_rows) / F64(rows)
+  bench = follow(
+    "{cane}tile it {columns} x {rows} into it\n{steps}cut it into front back at {knife}%"
+  ).studio.bench
+  for (name, part_rows) in [("front", front_rows), ("back", back_rows)] {
+    share = 30_400.0 * F64(part_rows) / F64(rows)
+    for color in 0..2 {
+      expect F64(bench.look_at(name).weights.grams(color)).is_near(share, 0.02 * share)
+    }
+  }
+}
+
+test "a part of a sheet is weighed rightly, even if its grid is in step with the usual samples" {
+  (columns, rows) = each((60, 17), (20, 17), (40, 34), (26, 47))
+  expect_even_checks(columns, rows, 34, each("", "flip it\nflatten it to 2\n"))
+}
+
+type HalfCount = Int where 1 <= it <= 50
+
+test "so is a part of any sheet" (columns: Count, front_rows: HalfCount, back_rows: HalfCount) {
+  expect_even_checks(columns, front_rows, back_rows, "")
+}
