@@ -332,3 +332,10 @@ test "an even skin measures just what the knife left, however its cane was bent"
   cane = "slab it white 30 x 100 x 30\n{frame}{bends.map(bend => bend.lines).join("")}"
   expect_thinnest("{cane}stretch it to 100\n{trim}\n{finish.lines}", 0.9999 * skin, 1.0001 * skin)
 }
+
+test "a slice that just catches a seam leaves a thin layer in the sheet, on whichever face" {
+  rod = "slab a white 30 x 10.3 x 30\nslab b blue 30 x 29.7 x 30\njoin a b as it by length\n"
+  line = "tile it 2 x 2 {each("", "mirrored", "woven", "staggered")} into it"
+  expect warning_for(rod + line, 0.5) == "4 white 0.30"
+  expect warning_for(rod + line, 0.3) == "none"
+}
