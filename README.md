@@ -8,6 +8,7 @@ lump that it came from.
     stet build                                # writes tmp/main
     tmp/main examples/spiral.clay --out tmp/spiral
     tmp/main examples/kneaded.clay --thin 0.5
+    tmp/main examples/plate.clay --out tmp/plate
 
 | Option | Meaning |
 |-|-|
@@ -45,6 +46,8 @@ front, along the width from the right, and along the height from above.
 | `join A B … as NAME [by AXIS]` | Does the same in a row, by width unless you say |
 | `halve NAME into A B [by AXIS]` | Halves the length, or that axis |
 | `cut NAME into A B … [by AXIS] [at PLACE …]` | Cuts it into equal parts, or at those places |
+| `tile NAME COLUMNS x ROWS [thick MM] [LAYOUT] into SHEET [REST]` | Slices it and lays the slices out as a sheet. Without `thick`, it's all divided equally |
+| `tile NAME covering WIDTH x LENGTH thick MM [LAYOUT] into SHEET [REST]` | Does the same with the fewest columns and rows that reach that size, and doesn't trim the sheet |
 | `flatten NAME to HEIGHT [keeping width or length]` | Spreads it both ways, or just one |
 | `stretch NAME to LENGTH` | Draws it out, or pushes it shorter |
 | `roll NAME` | Rolls it into a log from its left edge, with the top face inside |
@@ -54,19 +57,34 @@ front, along the width from the right, and along the height from above.
 | `round NAME`, `square NAME` | Makes its cross-section a circle or a square |
 | `slice NAME [by AXIS] [at PLACE …] [tilt ANGLE] [swing ANGLE]` | Shows a cut without making it, halfway along the length unless you say. `tilt` leans its top away, and `swing` its right side |
 
-Stacking, joining and cutting use up their pieces. A log is knocked square before a step that needs
-flat sides.
+Stacking, joining, cutting and tiling use up their pieces. A log is knocked square before a step that
+needs flat sides.
+
+### Tiling
+
+Slices are cut across the length, from the front. Each lies front face up with its top edge toward
+the back, and they fill the front row from left to right, then the next row back. There can be 1 to
+100 columns and as many rows, counted from 1. Name a REST just when clay is left. A log's slices are
+knocked square, and its rest stays round. The step's picture shows the sheet from above.
+
+| LAYOUT | What it does |
+|-|-|
+| `mirrored` | Turns slices over: left for right in even columns, and front for back in even rows |
+| `woven` | Turns a slice a quarter clockwise where column plus row is odd. The slices have to be square |
+| `staggered` | Moves even rows right by half a slice, and fills the gap at the left with the overhang |
 
 ## What's proved and what's tested
 
 Proved, for every recipe that's accepted:
 - No step but a new slab changes how many grams of each color are on the bench, so what's left at
-  the end weighs just what the slabs did. Weighing a slab is only tested.
+  the end weighs just what the slabs did, and a sheet and its rest hold every gram of their cane.
+  Weighing a slab is only tested.
 - Given how much of a color lies in each part of a cut, every part gets its share to within a gram,
   and a part with none gets none. Finding those amounts, who gets the odd grams, and handing the
   shares to the parts are only tested.
-- A piece of one color, cut in two, gives each part its share to the nearest gram. Within a billionth
-  of a gram of a tie, it may be either. Measuring the two parts, to 15 digits, is only tested.
+- When a piece of one color is cut in two, each part is weighed at its share to the nearest gram, or
+  at either gram within a billionth of a gram of a tie. Measuring the two parts, to 15 digits, and
+  passing those weights on to the report are only tested.
 - A step uses only pieces that are on the bench, each of them once, and they're gone afterward. A
   slice too can only be of a piece on the bench.
 - A piece that a step doesn't use keeps its grams, its size and the record of how it was made, from
@@ -86,14 +104,17 @@ malformed or a size or place that's out of range, are only tested.
 Only tested:
 - Sizes and tracing, against a separate model that carries a speck forward through random recipes
   with every kind of step.
+- Tiling: that a sheet has each slice once and unreflected, that it matches a recipe which cuts,
+  turns and joins by hand, that it and its rest have the volumes and grams of a cut, and the counts
+  for `covering`.
 - A slice's pixels. The model's speck is followed to its pixel in five recipes, and random slices of
   a block of eight colors are compared, pixel by pixel, with a second model. So are the faces of
   parts that were cut along a seam, and slices along one, with their slabs' colors.
 - Measuring a layer, against the known thicknesses of stacks, twists, rings, rolls, threads and
   trimmed skins. In random recipes, plain clay must never measure thinner than its piece, and fine
   stripes must be found. NOTES.md says what counts as a layer, and how exact the measure is.
-- The grams in each part of a cut, against known amounts in stacks and twists, and against the
-  model's specks in rolled and joined clay.
+- The grams in each part of a cut, against known amounts in stacks, twists and sheets, and against
+  the model's specks in rolled and joined clay.
 - Reading recipes, accepting the good ones, the report's words and the pictures, including that a
   color's area in a slice matches its weight.
 
