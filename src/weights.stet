@@ -36,7 +36,6 @@ pub fn Weights.sole_color(self) -> ColorId? {
 
   first = try @by_color.find_where(grams => grams > 0)
   last = try @by_color.find_last_where(grams => grams > 0)
-  prove @grams(first) > 0 and @grams(last) > 0
   if first == last { first } else { none }
 }
 
