@@ -20,12 +20,12 @@ None.
 - Each piece is sampled at 4,096 fixed points for the warning, so a layer that's a smaller share of it than that may be missed. So may a thread in a sheet of many slices, if its grid falls in step with those points. A flat layer exactly at the chosen thickness isn't below it. A curved one is measured along straight lines, which can be off by a few percent, or a tenth for a thread with corners.
 - A slab's weight is rounded to the nearest gram, which may be 0. A cut shares each color by where 16,384 samples of each part find it, or by volume if none does. In finely kneaded clay that can be off by a percent or two. Clay that has been tiled is sampled in five ways, so that a sheet's grid can't fool the scales. A color's odd grams go to the parts that rounding has cost the most so far, and in a tie to the earlier part, so equal parts weigh the same to within a gram. A share that's exactly half a gram over may still go either way if its cut isn't at a round percentage.
 - Every side of a piece stays between 0.001 mm and 100 m, a twist is at most 1,000 turns, and a slice leans at most 90 degrees.
-- A log stays round when it's stretched, twisted, cut or joined to other logs by length, or turned so that it still lies along the length. Before any other step it's knocked square, and a cut's places and the width that flattening keeps are measured after that.
-- A slice doesn't use up its piece, and one along a log doesn't knock it square. So it shows the round log's inside, which has another size and pattern than the face of a `cut` at the same place.
+- A log stays round when it's stretched, twisted, cut or joined to other logs by length, or turned so that it still lies along the length, and so does its rest after tiling. Before any other step it's knocked square, and a cut's places and the width that flattening keeps are measured after that.
+- A `slice` line doesn't use up its piece, and one along a log doesn't knock it square. So it shows the round log's inside, which has another size and pattern than the face of a `cut` at the same place.
 - A new piece may take the name of one that's used up, but not of one that's still on the bench. `as`, `into`, `by` and `at` can't be names.
 - In tiling, sizes that differ by less than a billionth, or by a billionth of a millimeter below 1 mm, are the same size. Any more that's left over is clay, so a rest that's shorter than 0.001 mm is a mistake whether it's named or not.
 - Columns and rows are written without a decimal point. `woven` needs square slices even in a sheet of 1 x 1.
-- A tiled sheet and its rest weigh what a `cut` at that place would give.
+- A tiled sheet and its rest weigh what a `cut` at that place would give, and both are sampled for the warning.
 - Pictures replace files of the same name, and nothing else in the folder is touched, so a longer recipe's old pictures stay.
 - Sizes are reported to a tenth of a millimeter, or two digits below 1, so a slice at a reported size may be refused as just outside. `100%` is always inside.
 - A slice that runs exactly along a seam shows the clay on its far side, as you look at it.
