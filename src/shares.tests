@@ -1,6 +1,7 @@
 // The grams that the parts of a cut are given, in whole recipes.
 import ./recipe
 import ./session { Session }
+import ./specks { Amount }
 
 const colors: List<Text> = ["white", "blue", "red"]
 
@@ -27,4 +28,40 @@ test "a very heavy slab is cut in three by length, and equal parts' odd grams go
     == [190_000_000_000, 190_000_000_000, 950_000_000_000]
   expect last_grams("slab it white 99999 x 70000 x 99999.4\n{cut}").map(part => part[0])
     == [189_996_960_012, 189_996_960_011, 949_984_800_057]
+}
+
+// Each part is less than a gram from its share by length, so a share that's whole is met exactly.
+fn expect_shared_by_length(cane: Str, step: Str, lengths: [Int]) {
+  whole = last_grams(cane)[0]
+  parts = last_grams("{cane}{step}")
+  for color, grams in whole {
+    expect parts.sum(part => part[color]) == grams
+    for at, length in lengths {
+      expect (parts[at][color] * lengths.sum() - grams * length).abs() < lengths.sum()
+    }
+  }
+}
+
+// The line that cuts off parts of these lengths, which are counted in units of so many millimeters.
+fn cut_line(lengths: [Int], unit: Int) -> Text {
+  names = List.filled_by(lengths.size, at => "part{at}")
+  places = List.filled_by(lengths.size - 1, at => "{unit * lengths[..=at].sum()}")
+  "cut it into {names.join(" ")} at {places.join(" ")}"
+}
+
+type Amounts = List<Amount> where 2 <= it.size <= 6
+
+test "a stack of any weight that's cut anywhere by length shares each color by length" (
+  heights: Amounts,
+  parts: Amounts,
+) {
+  (lengths, unit) = (parts.map(part => Int(part)), each(1, 10, 30, 1000))
+  var cane = ""
+  for at, height in heights {
+    size = "{50 * unit} x {unit * lengths.sum()} x {unit * height}"
+    cane.add("slab s{at} {colors[at % 3]} {size}\n")
+  }
+
+  cane.add("stack {List.filled_by(heights.size, at => "s{at}").join(" ")} as it\n")
+  expect_shared_by_length(cane, cut_line(lengths, unit), lengths)
 }
