@@ -26,9 +26,15 @@ pub fn weigh_parts(clay: Clay, whole: Weights, parts: [FormId]) -> List<Piece> {
     result.sum(piece => piece.weights.grams(color)) == whole.grams(color)
   }
 
+  // Each part is less than a gram from its share of each color, and gets just that if it's whole.
+  claim whole.is_shared_fairly(
+    result.map(piece => piece.weights),
+    fine_amounts(whole, holdings_of(clay, whole, parts)),
+  )
+
   // A piece of one color, cut in two, gives each part its share to the nearest gram.
   claim if parts.size == 2 and whole.sole_color() is some(color) {
-    amounts = fine_amounts_of(color, holdings_of(clay, whole, parts))
+    amounts = fine_amounts(whole, holdings_of(clay, whole, parts))[color]
     every at in 0..2 {
       is_nearest(
         result[at].weights.grams(color),
@@ -45,16 +51,17 @@ pub fn weigh_parts(clay: Clay, whole: Weights, parts: [FormId]) -> List<Piece> {
 
   // Billionths are too coarse for a very heavy piece, or for a share that's close to a tie. But
   // they come first, so that a real tie falls the same way in every kind of cut.
+  fine = fine_amounts(whole, holdings)
+  var is_too_coarse = not whole.allows_split(weights, fine)
   if parts.size == 2 and whole.sole_color() is some(color) {
-    fine = List.filled_by(whole.color_count(), each => fine_amounts_of(each, holdings))
-    prove fine[color] == fine_amounts_of(color, holdings)
     prove fine[color].sum() == fine[color][0] + fine[color][1]
     prove weights[0].grams(color) + weights[1].grams(color) == whole.grams(color)
     if misses_nearest(weights[0].grams(color), whole.grams(color), fine[color]) {
-      weights = whole.split(fine, 2)
+      is_too_coarse = true
     }
   }
 
+  if is_too_coarse { weights = whole.split(fine, parts.size) }
   List.filled_by(parts.size, at => Piece { form: parts[at], weights: weights[at] })
 }
 
@@ -75,11 +82,20 @@ fn misses_nearest(share: Size, grams: Size, amounts: [Size]) -> Bool {
 }
 
 fn holdings_of(clay: Clay, whole: Weights, parts: [FormId]) -> List<Holding> {
-  volume = parts.sum(part => clay.shape(part).volume())
-  parts.map(part => holding(clay, part, volume, whole.color_count()))
+  fractions = fractions_of(parts.map(part => clay.shape(part).volume()))
+  List.filled_by(parts.size, at => holding(clay, parts[at], fractions[at], whole.color_count()))
 }
 
-fn holding(clay: Clay, part: FormId, whole_volume: F64, color_count: Size) -> Holding {
+// Parts that are equal but for a float's rounding get the same fraction, so that they really tie.
+fn fractions_of(volumes: [F64]) -> List<F64> {
+  total = volumes.sum()
+  volumes.map(volume => {
+    equals = volumes.filter(other => (other - volume).abs() < 1e-15 * total)
+    equals.sum() / F64(equals.size) / total
+  })
+}
+
+fn holding(clay: Clay, part: FormId, fraction: F64, color_count: Size) -> Holding {
   var samples = count_samples(clay, part, color_count, sampling.usual_stride)
 
   // The usual samples can all land on one line across a sheet's slices. So a count that's further
@@ -93,7 +109,7 @@ fn holding(clay: Clay, part: FormId, whole_volume: F64, color_count: Size) -> Ho
     }
   }
 
-  Holding { fraction: clay.shape(part).volume() / whole_volume, samples }
+  Holding { fraction, samples }
 }
 
 fn count_samples(clay: Clay, part: FormId, color_count: Size, stride: Vector) -> List<Size> {
@@ -118,11 +134,15 @@ fn amounts_of(color: ColorId, holdings: [Holding]) -> List<Size> {
   List.filled_by(holdings.size, at => samples[at] * max(count_of(holdings[at].fraction, 1e9), 1))
 }
 
-// The same to 15 digits, which is about all that a float has.
-fn fine_amounts_of(color: ColorId, holdings: [Holding]) -> List<Size> {
-  samples = samples_of(color, holdings)
-  List.filled_by(holdings.size, at => {
-    count_of(holdings[at].fraction * F64(samples[at]) / F64(samples_per_part), 1e15)
+// The same for every color, to 15 digits, which is about all that a float has. Each part's rounding
+// adds to the error in their sum, so more parts get finer units, as far as a Size can hold them.
+fn fine_amounts(whole: Weights, holdings: [Holding]) -> List<List<Size>> {
+  units = 5e14 * F64(min(holdings.size, 128))
+  List.filled_by(whole.color_count(), color => {
+    samples = samples_of(color, holdings)
+    List.filled_by(holdings.size, at => {
+      count_of(holdings[at].fraction * F64(samples[at]) / F64(samples_per_part), units)
+    })
   })
 }
 

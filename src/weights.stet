@@ -53,11 +53,7 @@ pub fn Weights.split(self, amounts: [List<Size>], parts: Size) -> List<Weights> 
   require amounts.all(row => row.size == parts)
   claim result.size == parts
   claim every color: ColorId { result.sum(part => part.grams(color)) == @grams(color) }
-  claim every color, row in amounts {
-    every part in 0..parts {
-      is_fair(result[part].grams(color), @grams(color), row[part], row.sum())
-    }
-  }
+  claim @is_shared_fairly(result, amounts)
 
   // With no other color's odd grams to make up for, each of two parts gets the nearest gram.
   claim if parts == 2 and @sole_color() is some(color) {
@@ -89,9 +85,42 @@ pub fn Weights.split(self, amounts: [List<Size>], parts: Size) -> List<Weights> 
   List.filled_by(parts, part => Weights { by_color: shares.map(row => row[part]) })
 }
 
-// The share is less than a gram from its exact value. So a part that holds none is given none.
-spec fn is_fair(share: Int, grams: Int, amount: Int, whole: Int) -> Bool {
-  -whole < share * whole - grams * amount < whole
+pub spec fn Weights.is_shared_fairly(self, parts: [Weights], amounts: [List<Size>]) -> Bool {
+  every color, row in amounts {
+    row.size == parts.size and every at, part in parts {
+      is_fair(part.grams(color), @grams(color), row[at], row.sum(), parts.size)
+    }
+  }
+}
+
+// The share is less than a gram from its exact value, with the slack to spare. So a part whose
+// exact value is within the slack of a whole number, such as 0, is given just that.
+spec fn is_fair(share: Int, grams: Int, amount: Int, whole: Int, parts: Int) -> Bool {
+  spare = min(grams * whole / 100_000_000, whole / max(parts + 1, 100))
+  spare - whole < share * whole - grams * amount < whole - spare
+}
+
+// How far rounding in the parts' sizes may have moved a share, in grams times `whole`. It's at most
+// a hundredth of a gram, and less than a gram over all the parts.
+fn slack_for(grams: Size, whole: i128, parts: Size) -> i128 {
+  min(i128(grams) * whole / 100_000_000, whole / i128(max(parts + 1, 100)))
+}
+
+// Whether parts that were weighed by other amounts are fair by these too.
+pub fn Weights.allows_split(self, parts: [Weights], amounts: [List<Size>]) -> Bool {
+  require amounts.all(row => row.size == parts.size)
+  claim result == @is_shared_fairly(parts, amounts)
+
+  for color, row in amounts {
+    (grams, whole) = (@grams(color), row.sum(amount => i128(amount)))
+    limit = whole - slack_for(grams, whole, parts.size)
+    for at, part in parts {
+      miss = i128(part.grams(color)) * whole - i128(grams) * i128(row[at])
+      if not -limit < miss < limit { return false }
+    }
+  }
+
+  true
 }
 
 // The share is at most half a gram from its exact value.
@@ -106,7 +135,10 @@ pub const nanograms_per_gram = 1_000_000_000
 fn share_out(grams: Size, amounts: [Size], edit owed: [Int]) -> List<Size> {
   require owed.size == amounts.size
   claim result.size == amounts.size and result.sum() == grams
-  claim every part, share in result { is_fair(share, grams, amounts[part], amounts.sum()) }
+  claim every part, share in result {
+    is_fair(share, grams, amounts[part], amounts.sum(), amounts.size)
+  }
+
   claim if amounts.size == 2 and (old owed)[0] == (old owed)[1] {
     every part, share in result { is_nearest(share, grams, amounts[part], amounts.sum()) }
   }
@@ -115,6 +147,8 @@ fn share_out(grams: Size, amounts: [Size], edit owed: [Int]) -> List<Size> {
 
   whole = amounts.sum(amount => i128(amount))
   if whole == 0 { panic("a color lies somewhere") }
+  slack = slack_for(grams, whole, amounts.size)
+  prove slack >= 0 and slack * (amounts.size + 1) <= whole and 100 * slack <= whole
 
   // What each part is short of its exact share, in grams times `whole`.
   var shares = List<Size>(), shortfalls = List<i128>(), odd_grams: Int = grams
@@ -154,9 +188,15 @@ fn share_out(grams: Size, amounts: [Size], edit owed: [Int]) -> List<Size> {
 
   for given in 0..odd_grams {
     invariant shares.sum() + odd_grams - given == grams
+    invariant shortfalls.sum() == (odd_grams - given) * whole
     invariant every at in 0..amounts.size {
-      -whole < shortfalls[at] < whole and shares[at] * whole + shortfalls[at] == grams * amounts[at]
+      slack - whole < shortfalls[at] < whole
+        and shares[at] * whole + shortfalls[at] == grams * amounts[at]
     }
+
+    // No part is rounded up by more than the slack while another lacks a whole gram.
+    invariant (every shortfall in shortfalls { shortfall < whole - slack })
+      or every shortfall in shortfalls { shortfall >= -slack }
 
     invariant if is_even_pair {
       if given == odd_grams {
@@ -166,13 +206,38 @@ fn share_out(grams: Size, amounts: [Size], edit owed: [Int]) -> List<Size> {
       }
     }
 
-    part = most_owed(owed, shortfalls) else panic("the shortfalls add up to the odd grams")
+    part = neediest(owed, shortfalls, whole, slack)
+    prove shortfalls.sum() >= whole
+    prove shortfalls[part] > slack by { slack_makes_no_gram(shortfalls, whole, slack) }
     shares[part] += 1
     shortfalls[part] -= whole
     owed[part] -= nanograms_per_gram
   }
 
+  proof slack_makes_no_gram(shortfalls, whole, slack)
+  prove every shortfall in shortfalls { shortfall < whole - slack }
   shares
+}
+
+// Parts that are within the slack can't lack a gram between them, nor hold one that another lacks.
+proof fn slack_makes_no_gram(shortfalls: [i128], whole: Int, slack: Int) {
+  require slack >= 0 and slack * shortfalls.size < whole
+  require every shortfall in shortfalls { -whole < shortfall < whole }
+  claim if every shortfall in shortfalls { shortfall <= slack } { shortfalls.sum() < whole }
+  claim if shortfalls.sum() == 0 and every shortfall in shortfalls { shortfall >= -slack } {
+    every at in 0..shortfalls.size { shortfalls[at] < whole - slack }
+  }
+
+  if every shortfall in shortfalls { shortfall <= slack } {
+    sum_bounds(shortfalls, shortfall => shortfall, -whole, slack)
+  }
+
+  if shortfalls.sum() == 0 and every shortfall in shortfalls { shortfall >= -slack } {
+    prove every at in 0..shortfalls.size { shortfalls[at] < whole - slack } by {
+      sum_without(shortfalls, at, shortfall => shortfall)
+      sum_bounds(shortfalls.without(at), shortfall => shortfall, -slack, whole)
+    }
+  }
 }
 
 // If one of two parts is short by over half a gram, it's owed more than the other.
@@ -190,23 +255,26 @@ proof fn nanograms_keep_half(shortfall: Int, whole: Int) {
     == (2 * shortfall >= whole)
 }
 
-// Of the parts that are short of this color, finds the one that's owed the most, or the earliest.
-fn most_owed(owed: [Int], shortfalls: [i128]) -> Size? {
-  require owed.size == shortfalls.size
-  claim (result is none) == shortfalls.all(shortfall => shortfall <= 0)
-  claim if result is some(chosen) {
-    chosen < owed.size and shortfalls[chosen] > 0 and every part in 0..owed.size {
-      if shortfalls[part] > 0 and part != chosen {
-        owed[part] < owed[chosen] or (owed[part] == owed[chosen] and chosen < part)
-      }
-    }
+// Ranks a part's need of an odd gram. A share that's whole but for the slack is met exactly, so it
+// comes first if it was rounded down by a gram, and last if it wasn't.
+fn need(shortfall: i128, whole: i128, slack: i128) -> Int {
+  if shortfall >= whole - slack { 2 } else if shortfall > slack { 1 } else { 0 }
+}
+
+// Of the parts with the most need, finds the one that's owed the most, or the earliest.
+fn neediest(owed: [Int], shortfalls: [i128], whole: i128, slack: i128) -> Size {
+  require owed.size > 0 and owed.size == shortfalls.size
+  claim result < owed.size
+  claim every part in 0..owed.size {
+    lead = need(shortfalls[result], whole, slack) - need(shortfalls[part], whole, slack)
+    is_owed_first = owed[part] < owed[result] or (owed[part] == owed[result] and result <= part)
+    lead > 0 or (lead == 0 and is_owed_first)
   }
 
-  var best: Size? = none
+  var best: Size = 0
   for part, shortfall in shortfalls {
-    if shortfall <= 0 { continue }
-    if best is some(earlier) and owed[earlier] >= owed[part] { continue }
-    best = part
+    lead = need(shortfall, whole, slack) - need(shortfalls[best], whole, slack)
+    if lead > 0 or (lead == 0 and owed[part] > owed[best]) { best = part }
   }
 
   best
