@@ -65,3 +65,52 @@ test "a stack of any weight that's cut anywhere by length shares each color by l
   cane.add("stack {List.filled_by(heights.size, at => "s{at}").join(" ")} as it\n")
   expect_shared_by_length(cane, cut_line(lengths, unit), lengths)
 }
+
+// Stacks a slab of each color in turn, with these heights, and rolls and twists them.
+fn twisted_roll(width: Int, length: Int, heights: [Int], degrees: Int) -> Text {
+  var text = ""
+  for at, height in heights {
+    text.add("slab {colors[at]} {colors[at]} {width} x {length} x {height}\n")
+  }
+
+  text + "stack {colors[..heights.size].join(" ")} as it\nroll it\ntwist it {degrees}\n"
+}
+
+test "a twisted roll's equal parts have the same of each color" {
+  expect last_grams(twisted_roll(240, 250, [2, 3, 6], 180) + "halve it into front back")
+    == [[114, 171, 342], [114, 171, 342]]
+  expect last_grams(twisted_roll(240, 250, [4, 2, 6], 360) + "cut it into p q r s")
+    == [[114, 57, 171], [114, 57, 171], [114, 57, 171], [114, 57, 171]]
+}
+
+test "a plate and the rest of its twisted roll share each color by length" {
+  tiling = "tile it 5 x 4 thick 5 mirrored into plate it"
+  expect last_grams(twisted_roll(300, 250, [2, 6, 4], 180) + tiling)
+    == [[114, 342, 228], [171, 513, 342]]
+}
+
+test "so do the parts of one that was stretched and squared" {
+  steps = "stretch it to 400\nsquare it\ncut it into front back at 25%"
+  expect last_grams(twisted_roll(200, 200, [2, 5, 3], -540) + steps)
+    == [[38, 95, 57], [114, 285, 171]]
+}
+
+test "so do the parts of one that's cut, twisted and cut again" {
+  once = twisted_roll(250, 160, [5, 2], 540) + "cut it into first it at 40\n"
+  twice = once + "twist it 90\ncut it into second it at 40\n"
+  expect last_grams(once) == [[95, 38, 0], [285, 114, 0]]
+  expect last_grams(twice) == [[95, 38, 0], [190, 76, 0]]
+  expect last_grams(twice + "halve it into third fourth") == [[95, 38, 0], [95, 38, 0]]
+}
+
+test "so do the parts of two that were joined side by side" {
+  steps = "halve it into front back\njoin front back as pair\nhalve pair into near far"
+  expect last_grams(twisted_roll(240, 250, [2, 4, 6], 180) + steps)
+    == [[114, 228, 342], [114, 228, 342]]
+}
+
+test "a twisted roll that's turned sideways is halved by width as it would be by length" {
+  steps = "turn it 90 about height\nhalve it into left right by width"
+  expect last_grams(twisted_roll(240, 250, [2, 3, 6], 180) + steps)
+    == [[114, 171, 342], [114, 171, 342]]
+}
