@@ -1,7 +1,7 @@
 // The grams that the parts of a cut are given, in whole recipes.
 import ./recipe
 import ./session { Session }
-import ./specks { Amount }
+import ./specks { Amount, Model, Move, Moves }
 
 const colors: List<Text> = ["white", "blue", "red"]
 
@@ -113,4 +113,51 @@ test "a twisted roll that's turned sideways is halved by width as it would be by
   steps = "turn it 90 about height\nhalve it into left right by width"
   expect last_grams(twisted_roll(240, 250, [2, 3, 6], 180) + steps)
     == [[114, 171, 342], [114, 171, 342]]
+}
+
+// Whether a cane that has the same mix all along its length still does after the move.
+fn keeps_mix_even(move: Move) -> Bool {
+  match move {
+    :add_slab(way, _, _) | :join(way, _, _) => way != :length
+    :trim(way, _) | :cut_evenly(way, _) | :cut_twice(way, _, _) => way == :length
+    :turn(way, quarters) => way == :length or quarters % 2 == 0
+    :tile(_) => false
+    :flatten(_, _) | :stretch(_) | :roll | :twist(_) | :flip | :square | :round => true
+  }
+}
+
+// Layers are 2 to 10 mm thick, sheets 120 to 360 wide, and twists up to two turns either way.
+data Roll { width: Amount, heights: (Amount, Amount, Amount), twist: Amount }
+
+fn Roll.sheet_width(self) -> Int { 90 + 30 * @width }
+fn Roll.layers(self) -> List<Int> { [@heights.0 + 1, @heights.1 + 1, @heights.2 + 1] }
+fn Roll.degrees(self) -> Int { 180 * (@twist - 5) }
+fn Roll.recipe(self) -> Text { twisted_roll(@sheet_width(), 250, @layers(), @degrees()) }
+
+// The model of the stack before it's rolled.
+fn Roll.sheet(self) -> Model {
+  size = [F64(@sheet_width()), F64(@layers().sum()), 250.0]
+  Model { is_log: false, size, speck: [0.3, 0.2, 0.1] }
+}
+
+test "a cane that's worked in any way that keeps its mix even is cut and tiled by length" (
+  roll: Roll,
+  moves: Moves,
+  parts: Amounts,
+) {
+  var cane = roll.recipe(), model = roll.sheet()
+  _ = model.make(:roll, 0)
+  for number, move in moves.filter(keeps_mix_even) {
+    var next = copy model
+    line = next.make(move, number)
+    if next.is_allowed() { (cane, model) = ("{cane}{line}\n", next) }
+  }
+
+  lengths = parts.map(part => Int(part))
+  cane.add("stretch it to {12 * lengths.sum()}\n")
+  expect_shared_by_length(cane, cut_line(lengths, 12), lengths)
+  expect_shared_by_length(cane, "tile it 4 x 3 thick {lengths[0]} staggered into sheet rest", [
+    lengths[0],
+    lengths[1..].sum(),
+  ])
 }
