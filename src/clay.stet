@@ -7,6 +7,7 @@
 import math { pi }
 import vectors { vec3 }
 import ./cells { Cell, Sheet }
+import ./evenness { Evenness }
 import ./space { Axis, Vector }
 import ./warps { Warp }
 import ./weights { ColorId }
@@ -52,7 +53,7 @@ fn Shape.evened(self, outline: Outline) -> Shape {
   Shape { outline, size: vec3(side, side, @size.z) }
 }
 
-type Form { shape: Shape, source: Source, is_tiled: Bool }
+type Form { shape: Shape, source: Source, evenness: Evenness, is_tiled: Bool }
 
 type Source =
   | lump(ColorId)
@@ -76,6 +77,11 @@ pub fn Clay.size(self, form: FormId) -> Vector { @shape(form).size }
 // Whether any of the piece's clay has been laid in a sheet of slices.
 pub fn Clay.is_tiled(self, form: FormId) -> Bool { @forms[form].is_tiled }
 
+// Whether every cross-section along the axis is known to have the same mix of colors.
+pub fn Clay.has_same_mix(self, form: FormId, axis: Axis) -> Bool {
+  @forms[form].evenness.has_same_mix(axis)
+}
+
 fn Clay.add(edit self, shape: Shape, take source: Source, is_sheet: Bool = false) -> FormId {
   was_tiled = match source {
     :lump(_) => false
@@ -83,7 +89,15 @@ fn Clay.add(edit self, shape: Shape, take source: Source, is_sheet: Bool = false
     :joined(_, parts) => parts.any(part => @is_tiled(part.form))
   }
 
-  @forms.push(Form { shape, source, is_tiled: is_sheet or was_tiled })
+  evenness = match source {
+    :lump(_) => Evenness.of_slab()
+    :resized(before) => @forms[before].evenness
+    :warped(before, warp) => @forms[before].evenness.after_warp(warp)
+    :joined(axis, parts) => Evenness.of_row(parts.map(part => @forms[part.form].evenness), axis)
+    :cut_from(whole, axis, _) => @forms[whole].evenness.after_cut(axis)
+  }
+
+  @forms.push(Form { shape, source, evenness, is_tiled: is_sheet or was_tiled })
   FormId.at(@forms, @forms.size - 1)
 }
 

@@ -17,9 +17,10 @@ const samples_per_part = 16_384
 // The fraction of a cut piece that one part holds, and how many of its samples have each color.
 data Holding { fraction: F64, samples: List<Size> }
 
-// Shares out the weights of a piece that was cut into these parts. Sampling finds where each color
-// lies, and only sets the ratios, so its errors can move a gram but never lose one.
-pub fn weigh_parts(clay: Clay, whole: Weights, parts: [FormId]) -> List<Piece> {
+// Shares out the weights of a piece that was cut into these parts. If they all have the same mix,
+// each color goes by their sizes. Otherwise sampling finds where each color lies, and only sets the
+// ratios, so its errors can move a gram but never lose one.
+pub fn weigh_parts(clay: Clay, whole: Weights, parts: [FormId], is_same_mix: Bool) -> List<Piece> {
   require not parts.is_empty()
   claim result.size == parts.size
   claim every color: ColorId {
@@ -29,12 +30,12 @@ pub fn weigh_parts(clay: Clay, whole: Weights, parts: [FormId]) -> List<Piece> {
   // Each part is less than a gram from its share of each color, and gets just that if it's whole.
   claim whole.is_shared_fairly(
     result.map(piece => piece.weights),
-    fine_amounts(whole, holdings_of(clay, whole, parts)),
+    fine_amounts(whole, holdings_of(clay, whole, parts, is_same_mix)),
   )
 
   // A piece of one color, cut in two, gives each part its share to the nearest gram.
   claim if parts.size == 2 and whole.sole_color() is some(color) {
-    amounts = fine_amounts(whole, holdings_of(clay, whole, parts))[color]
+    amounts = fine_amounts(whole, holdings_of(clay, whole, parts, is_same_mix))[color]
     every at in 0..2 {
       is_nearest(
         result[at].weights.grams(color),
@@ -45,7 +46,7 @@ pub fn weigh_parts(clay: Clay, whole: Weights, parts: [FormId]) -> List<Piece> {
     }
   }
 
-  holdings = holdings_of(clay, whole, parts)
+  holdings = holdings_of(clay, whole, parts, is_same_mix)
   amounts = List.filled_by(whole.color_count(), color => amounts_of(color, holdings))
   var weights = whole.split(amounts, parts.size)
 
@@ -81,8 +82,15 @@ fn misses_nearest(share: Size, grams: Size, amounts: [Size]) -> Bool {
   max(miss, -miss) * nanograms_per_gram > i128(amounts.sum()) * (nanograms_per_gram / 2 + 1)
 }
 
-fn holdings_of(clay: Clay, whole: Weights, parts: [FormId]) -> List<Holding> {
+fn holdings_of(clay: Clay, whole: Weights, parts: [FormId], is_same_mix: Bool) -> List<Holding> {
   fractions = fractions_of(parts.map(part => clay.shape(part).volume()))
+  if is_same_mix {
+    return fractions.map(fraction => Holding {
+      fraction,
+      samples: List.filled(whole.color_count(), 0),
+    })
+  }
+
   List.filled_by(parts.size, at => holding(clay, parts[at], fractions[at], whole.color_count()))
 }
 
@@ -122,7 +130,7 @@ fn count_samples(clay: Clay, part: FormId, color_count: Size, stride: Vector) ->
   samples
 }
 
-// A color that's too scarce for any sample to meet is shared by volume.
+// A color is shared by volume if no samples were needed, or it's too scarce for any to meet.
 fn samples_of(color: ColorId, holdings: [Holding]) -> List<Size> {
   is_met = holdings.any(part => part.samples[color] > 0)
   holdings.map(part => if is_met { part.samples[color] } else { samples_per_part })

@@ -21,7 +21,8 @@ fn cut_stack(
   }
 
   whole = Weights.of(0, grams.0).plus(Weights.of(1, grams.1))
-  weigh_parts(clay, whole, parts).map(part => (part.weights.grams(0), part.weights.grams(1)))
+  pieces = weigh_parts(clay, whole, parts, clay.has_same_mix(stack, axis))
+  pieces.map(part => (part.weights.grams(0), part.weights.grams(1)))
 }
 
 test "a cut through every layer shares each color by size" {

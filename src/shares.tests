@@ -161,3 +161,24 @@ test "a cane that's worked in any way that keeps its mix even is cut and tiled b
     lengths[1..].sum(),
   ])
 }
+
+test "a stack that's trimmed along its length before it's twisted is still cut exactly" {
+  cane = twisted_roll(400, 2500, [2, 3, 6], 180)
+    .replace("roll it", "cut it into it edge by {each("width", "height")} at 60%\nroll it")
+  expect_shared_by_length(cane, cut_line([1, 2, 2], 500), [1, 2, 2])
+}
+
+test "a cane that's split along its length after it's twisted no longer has an even mix" {
+  // The top half goes steadily from all blue at the front to all white at the back.
+  cane = "slab a white 80 x 125 x 40\nslab b blue 80 x 125 x 40\nstack a b as it\ntwist it 180\n"
+  [front, back] = last_grams("{cane}halve it into low it by height\nhalve it into a b")
+    else panic("there are two halves")
+  expect (front[0] - 95).abs() <= 1 and (back[1] - 95).abs() <= 1
+}
+
+test "nor does a cane that has two colors end to end, whatever is done to it or put beside it" {
+  ends = "slab a white 100 x 50 x 10\nslab b blue 100 x 50 x 10\njoin a b as it by length\n"
+  cane = "{ends}slab c red 100 x 100 x 10\nstack {each("c it", "it c")} as it\n"
+  step = each("roll it", "twist it 90", "round it", "flip it", "stretch it to 70")
+  expect last_grams("{cane}{step}\nhalve it into a b") == [[95, 0, 95], [0, 95, 95]]
+}

@@ -203,7 +203,8 @@ fn make(edit clay: Clay, step: Step, used: [Piece]) -> Made {
     }
     :cut(axis, knives) => {
       parts = cut(edit clay, used[0].form, axis, knives, step.line)
-      Made { pieces: scales.weigh_parts(clay, used[0].weights, parts) }
+      is_same_mix = clay.has_same_mix(used[0].form, axis)
+      Made { pieces: scales.weigh_parts(clay, used[0].weights, parts, is_same_mix) }
     }
     :tile(tiling) => tile(edit clay, used[0], tiling, step)
     :work(how) => one_piece(work(edit clay, used[0].form, how), used[0].weights)
@@ -253,8 +254,9 @@ fn tile(edit clay: Clay, cane: Piece, tiling: Tiling, step: Step) -> Made {
 
   // This cut leaves a log's rest round, and its front part holds the sheet's clay.
   parts = cut(edit clay, cane.form, :length, [:millimeters(slicing.length())], step.line)
+  is_same_mix = clay.has_same_mix(cane.form, :length)
   [front, rest] =
-    scales.weigh_parts(clay, cane.weights, parts) else panic("one cut makes two parts")
+    scales.weigh_parts(clay, cane.weights, parts, is_same_mix) else panic("one cut makes two parts")
   Made { pieces: [Piece { form: sheet, weights: front.weights }, rest], slicing }
 }
 
