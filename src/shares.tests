@@ -182,3 +182,23 @@ test "nor does a cane that has two colors end to end, whatever is done to it or 
   step = each("roll it", "twist it 90", "round it", "flip it", "stretch it to 70")
   expect last_grams("{cane}{step}\nhalve it into a b") == [[95, 0, 95], [0, 95, 95]]
 }
+
+// This puts a cane back as it was, but the scales no longer know that its mix is even.
+const rejoining = "halve it into front back\njoin front back as it by length\n"
+
+// Each part has its share of each color, by these ratios, to within a gram plus 2%.
+fn expect_estimated(cane: Str, step: Str, ratios: [Int]) {
+  parts = last_grams("{cane}{step}")
+  for color, grams in last_grams(cane)[0] {
+    for at, ratio in ratios {
+      share = F64(grams * ratio) / F64(ratios.sum())
+      expect F64(parts[at][color]).is_near(share, 1.0 + 0.02 * share)
+    }
+  }
+}
+
+test "a twisted roll that was joined end to end is halved to within a gram plus 2%" {
+  cane = twisted_roll(240, 250, [2, 3, 6], 180) + rejoining
+  expect_estimated(cane, "halve it into a b", [1, 1])
+  expect_estimated(cane, "turn it 90 about height\nhalve it into a b by width", [1, 1])
+}
