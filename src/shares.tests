@@ -202,3 +202,17 @@ test "a twisted roll that was joined end to end is halved to within a gram plus 
   expect_estimated(cane, "halve it into a b", [1, 1])
   expect_estimated(cane, "turn it 90 about height\nhalve it into a b by width", [1, 1])
 }
+
+test "so is any such roll, wherever it's cut by length" (roll: Roll, near: Amount, far: Amount) {
+  cane = "{roll.recipe()}{rejoining}stretch it to {20 * (near + far)}\n"
+  expect_estimated(cane, cut_line([near, far], 20), [near, far])
+}
+
+test "so is any roll that's twisted by whole turns and split down its length" (
+  roll: Roll,
+  is_by_width: Bool,
+) {
+  cane = twisted_roll(roll.sheet_width(), 250, roll.layers(), 360 * roll.twist)
+  way = if is_by_width { "width" } else { "height" }
+  expect_estimated(cane, "halve it into a b by {way}", [1, 1])
+}
