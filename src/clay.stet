@@ -53,7 +53,7 @@ fn Shape.evened(self, outline: Outline) -> Shape {
   Shape { outline, size: vec3(side, side, @size.z) }
 }
 
-type Form { shape: Shape, source: Source, evenness: Evenness, is_tiled: Bool }
+type Form { shape: Shape, source: Source, evenness: Evenness }
 
 type Source =
   | lump(ColorId)
@@ -74,21 +74,12 @@ pub fn Clay.new() -> Clay { Clay {} }
 pub fn Clay.shape(self, form: FormId) -> Shape { @forms[form].shape }
 pub fn Clay.size(self, form: FormId) -> Vector { @shape(form).size }
 
-// Whether any of the piece's clay has been laid in a sheet of slices.
-pub fn Clay.is_tiled(self, form: FormId) -> Bool { @forms[form].is_tiled }
-
 // Whether every cross-section along the axis is known to have the same mix of colors.
 pub fn Clay.has_same_mix(self, form: FormId, axis: Axis) -> Bool {
   @forms[form].evenness.has_same_mix(axis)
 }
 
-fn Clay.add(edit self, shape: Shape, take source: Source, is_sheet: Bool = false) -> FormId {
-  was_tiled = match source {
-    :lump(_) => false
-    :resized(before) | :warped(before, _) | :cut_from(before, _, _) => @is_tiled(before)
-    :joined(_, parts) => parts.any(part => @is_tiled(part.form))
-  }
-
+fn Clay.add(edit self, shape: Shape, take source: Source) -> FormId {
   evenness = match source {
     :lump(_) => Evenness.of_slab()
     :resized(before) => @forms[before].evenness
@@ -97,7 +88,7 @@ fn Clay.add(edit self, shape: Shape, take source: Source, is_sheet: Bool = false
     :cut_from(whole, axis, _) => @forms[whole].evenness.after_cut(axis)
   }
 
-  @forms.push(Form { shape, source, evenness, is_tiled: is_sheet or was_tiled })
+  @forms.push(Form { shape, source, evenness })
   FormId.at(@forms, @forms.size - 1)
 }
 
@@ -166,9 +157,9 @@ pub fn Clay.stretch(edit self, piece: FormId, length: F64) -> FormId {
   @add(Shape { ..shape, size }, :resized(piece))
 }
 
-// Marks joined slices as a sheet, whose size is known better than adding them up has left it.
+// Gives joined slices their sheet's size, which is known better than adding them up has left it.
 pub fn Clay.finish_sheet(edit self, joined: FormId, size: Vector) -> FormId {
-  @add(Shape { outline: :block, size }, :resized(joined), is_sheet: true)
+  @add(Shape { outline: :block, size }, :resized(joined))
 }
 
 pub fn Clay.square(edit self, piece: FormId) -> FormId {

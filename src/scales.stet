@@ -1,21 +1,17 @@
 // Weighs slabs, and the parts of a cut.
 import ./bench { Piece }
+import ./census { Census }
 import ./clay { Clay, FormId }
-import ./sampling
 import ./space { Vector }
-import ./weights { ColorId, Weights, nanograms_per_gram }
-
-const grams_per_cubic_mm = 0.0019  // moist clay
+import ./weights { ColorId, Weights, grams_per_cubic_mm, nanograms_per_gram }
 
 pub fn slab_grams(size: Vector) -> Size {
   grams = (size.x * size.y * size.z * grams_per_cubic_mm).round()
   grams.to_int(0, 1 << 56) else panic("a slab's size is checked when it's read")
 }
 
-const samples_per_part = 16_384
-
-// The fraction of a cut piece that one part holds, and how many of its samples have each color.
-data Holding { fraction: F64, samples: List<Size> }
+// The fraction of a cut piece that each part holds, and how many of its samples have each color.
+data Holdings { fractions: List<F64>, census: Census }
 
 // Shares out the weights of a piece that was cut into these parts. If they all have the same mix,
 // each color goes by their sizes. Otherwise sampling finds where each color lies, and only sets the
@@ -63,7 +59,17 @@ pub fn weigh_parts(clay: Clay, whole: Weights, parts: [FormId], is_same_mix: Boo
   }
 
   if is_too_coarse { weights = whole.split(fine, parts.size) }
-  List.filled_by(parts.size, at => Piece { form: parts[at], weights: weights[at] })
+  pieces_of(parts, weights)
+}
+
+fn pieces_of(forms: [FormId], weights: [Weights]) -> List<Piece> {
+  require forms.size == weights.size
+  claim result.map(piece => piece.weights) == weights
+  claim every color: ColorId {
+    result.sum(piece => piece.weights.grams(color)) == weights.sum(part => part.grams(color))
+  }
+
+  List.filled_by(forms.size, at => Piece { form: forms[at], weights: weights[at] })
 }
 
 // The share is at most half a gram from its exact value. Within a nanogram of a tie, which allows
@@ -82,16 +88,10 @@ fn misses_nearest(share: Size, grams: Size, amounts: [Size]) -> Bool {
   max(miss, -miss) * nanograms_per_gram > i128(amounts.sum()) * (nanograms_per_gram / 2 + 1)
 }
 
-fn holdings_of(clay: Clay, whole: Weights, parts: [FormId], is_same_mix: Bool) -> List<Holding> {
-  fractions = fractions_of(parts.map(part => clay.shape(part).volume()))
-  if is_same_mix {
-    return fractions.map(fraction => Holding {
-      fraction,
-      samples: List.filled(whole.color_count(), 0),
-    })
-  }
-
-  List.filled_by(parts.size, at => holding(clay, parts[at], fractions[at], whole.color_count()))
+fn holdings_of(clay: Clay, whole: Weights, parts: [FormId], is_same_mix: Bool) -> Holdings {
+  var census = Census(parts.size, whole.color_count())
+  if not is_same_mix { census.count(clay, parts, whole) }
+  Holdings { fractions: fractions_of(parts.map(part => clay.shape(part).volume())), census }
 }
 
 // Parts that are equal but for a float's rounding get the same fraction, so that they really tie.
@@ -103,53 +103,23 @@ fn fractions_of(volumes: [F64]) -> List<F64> {
   })
 }
 
-fn holding(clay: Clay, part: FormId, fraction: F64, color_count: Size) -> Holding {
-  var samples = count_samples(clay, part, color_count, sampling.usual_stride)
-
-  // The usual samples can all land on one line across a sheet's slices. So a count that's further
-  // from the median of five than noise would put it gives way to that median.
-  if clay.is_tiled(part) {
-    others = sampling.other_strides.map(stride => count_samples(clay, part, color_count, stride))
-    for color in 0..color_count {
-      counts = (others.map(other => other[color]) + [samples[color]]).sorted()
-      median = counts[counts.size / 2]
-      if 2 * (samples[color] - median).abs() > median.isqrt() { samples[color] = median }
-    }
-  }
-
-  Holding { fraction, samples }
-}
-
-fn count_samples(clay: Clay, part: FormId, color_count: Size, stride: Vector) -> List<Size> {
-  outline = clay.shape(part).outline
-  var samples = List<Size>.filled(color_count, 0)
-  for index in 0..samples_per_part {
-    samples[clay.trace(part, sampling.point(outline, index, stride)).color] += 1
-  }
-
-  samples
-}
-
-// A color is shared by volume if no samples were needed, or it's too scarce for any to meet.
-fn samples_of(color: ColorId, holdings: [Holding]) -> List<Size> {
-  is_met = holdings.any(part => part.samples[color] > 0)
-  holdings.map(part => if is_met { part.samples[color] } else { samples_per_part })
-}
-
 // How much of a color lies in each part, with the parts measured in billionths of the piece.
-fn amounts_of(color: ColorId, holdings: [Holding]) -> List<Size> {
-  samples = samples_of(color, holdings)
-  List.filled_by(holdings.size, at => samples[at] * max(count_of(holdings[at].fraction, 1e9), 1))
+fn amounts_of(color: ColorId, holdings: Holdings) -> List<Size> {
+  samples = holdings.census.samples_of(color)
+  List.filled_by(
+    holdings.fractions.size,
+    at => samples[at] * max(count_of(holdings.fractions[at], 1e9), 1),
+  )
 }
 
 // The same for every color, to 15 digits, which is about all that a float has. Each part's rounding
 // adds to the error in their sum, so more parts get finer units, as far as a Size can hold them.
-fn fine_amounts(whole: Weights, holdings: [Holding]) -> List<List<Size>> {
-  units = 5e14 * F64(min(holdings.size, 128))
+fn fine_amounts(whole: Weights, holdings: Holdings) -> List<List<Size>> {
+  units = 5e14 * F64(min(holdings.fractions.size, 128))
   List.filled_by(whole.color_count(), color => {
-    samples = samples_of(color, holdings)
-    List.filled_by(holdings.size, at => {
-      count_of(holdings[at].fraction * F64(samples[at]) / F64(samples_per_part), units)
+    samples = holdings.census.samples_of(color)
+    List.filled_by(holdings.fractions.size, at => {
+      count_of(holdings.fractions[at] * F64(samples[at]) / F64(holdings.census.per_part), units)
     })
   })
 }

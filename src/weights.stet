@@ -1,5 +1,7 @@
 // How many whole grams of each color a piece holds, and how joins and cuts pass them on.
 
+pub const grams_per_cubic_mm = 0.0019  // moist clay
+
 // A color's position in the recipe's palette.
 pub type ColorId = Size
 
