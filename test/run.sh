@@ -27,3 +27,24 @@ expect_text err 'no such file or folder'
 
 expect_exit 0 "$PROGRAM" --help
 expect_text out usage
+
+# A roll of a million tonnes, with the most twist, is cut exactly by length, and by width to 2%.
+cat > roll <<END
+color white white
+color blue blue
+slab a white 100000 x 70000 x 1000
+slab b blue 100000 x 70000 x 76000
+stack a b as it
+roll it
+twist it 360000
+END
+{ cat roll; echo 'cut it into a b c at 10000 30000'; } > in
+expect_exit 0 "$PROGRAM" in
+expect_text out '10000 long, 1900000000 g white + 144400000000 g blue'
+expect_text out '20000 long, 3800000000 g white + 288800000000 g blue'
+expect_text out '40000 long, 7600000000 g white + 577600000000 g blue'
+
+{ cat roll; echo 'halve it into left right by width'; } > in
+expect_exit 0 "$PROGRAM" in
+white=$(sed -n 's/^  left: .* \([0-9]*\) g white.*/\1/p' out | tail -n 1)
+[ "$white" -ge 6517000000 ] && [ "$white" -le 6783000000 ] || { cat out; exit 1; }
