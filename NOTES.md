@@ -4,7 +4,7 @@
 None.
 
 ## Rules that must always hold
-1. Cutting and joining never gain or lose a gram of any color.
+1. Cutting, tiling and joining never gain or lose a gram of any color.
 2. A piece that has been used up can't be used again, not even twice in one step.
 3. Every pixel of a slice shows the lump whose clay my steps really carried there.
 4. No step changes how much clay there is: the sizes, the weights and the pictures agree.
@@ -13,12 +13,14 @@ None.
 7. Every slice of a tiled piece is in the sheet exactly once, and the sheet's pattern, right through, is what I'd get by cutting, turning and joining by hand. Clay is turned over, never reflected.
 8. A tiled sheet and its rest together hold every gram of each color that the piece did, and just its volume.
 9. A piece of one color, cut in two, gives each part its share to the nearest gram.
+10. When a cane of slabs that has the same mix in every cross-section is cut by length or tiled, each part is less than a gram from its share of each color, and gets exactly its share where that's a whole number. README.md lists the steps that keep a cane so.
 
 ## Other rules
 - Slabs count as steps, and colors and slices don't. There's one warning at most. If layers tie for the thinnest, it may name any of them.
 - A layer is a run of one color, so two white sheets that touch are one layer. The taper of a roll's feathered ends and its very core doesn't count as thinning. Nor does the sliver where a knife, a seam or the surface grazes a curved layer, however wide it is, or the corner of a bold patch. But a skin that's evenly thin, over a patch eight times as wide as it's thick, counts however it was made.
 - Each piece is sampled at 4,096 fixed points for the warning, so a layer that's a smaller share of it than that may be missed. So may a thread in a sheet of many slices, if its grid falls in step with those points. A flat layer exactly at the chosen thickness isn't below it. A curved one is measured along straight lines, which can be off by a few percent, or a tenth for a thread with corners.
-- A slab's weight is rounded to the nearest gram, which may be 0. A cut shares each color by where 16,384 samples of each part find it, or by volume if none does. In finely kneaded clay that can be off by a percent or two. Clay that has been tiled is sampled in five ways, so that a sheet's grid can't fool the scales. A color's odd grams go to the parts that rounding has cost the most so far, and in a tie to the earlier part, so equal parts weigh the same to within a gram. A share that's exactly half a gram over may still go either way if its cut isn't at a round percentage.
+- A slab's weight is rounded to the nearest gram, which may be 0. A cut that's estimated shares each color by where the samples of each part find it, or by volume if none does. With bold layers, each part has to be within a gram plus 2% of its share. A part takes from 16,384 to about a million samples, so a cut is slower where a color is scarce.
+- A color's odd grams go to the parts that rounding has cost the most so far, and in a tie to the earlier part, so equal parts weigh the same to within a gram. A tie between unequal parts may still go either way if the cut isn't at round percentages. A share counts as whole, and so is met exactly, if it misses a whole number by under a hundred-millionth of its color's weight and under 0.01 g, or less in a cut of 100 parts or more.
 - Every side of a piece stays between 0.001 mm and 100 m, a twist is at most 1,000 turns, and a slice leans at most 90 degrees.
 - A log stays round when it's stretched, twisted, cut or joined to other logs by length, or turned so that it still lies along the length, and so does its rest after tiling. Before any other step it's knocked square, and a cut's places and the width that flattening keeps are measured after that.
 - A `slice` line doesn't use up its piece, and one along a log doesn't knock it square. So it shows the round log's inside, which has another size and pattern than the face of a `cut` at the same place.

@@ -73,15 +73,44 @@ knocked square, and its rest stays round. The step's picture shows the sheet fro
 | `woven` | Turns a slice a quarter clockwise where column plus row is odd. The slices have to be square |
 | `staggered` | Moves even rows right by half a slice, and fills the gap at the left with the overhang |
 
+## Which weights are exact
+
+A cut is exact when the piece has the same mix of colors all along the axis that it's cut by. Each
+color then goes by the parts' sizes: a part is less than a gram from its share, and gets just its
+share if that's a whole number. That covers:
+- Cutting by length, or tiling, a cane of slabs that were stacked or joined side by side. It may have
+  been rolled, twisted, stretched, flattened, squared, rounded, flipped, turned about its length or
+  end for end, cut shorter, or stacked or joined beside other such canes. Until it's twisted, it may
+  also have been cut by width or height.
+- The same cut after the cane has been turned to lie along the width or the height.
+- Cutting a slab by any axis, or a plain stack or row of slabs so that every part has all of them.
+
+Other cuts are estimated from samples. Among them are splitting a roll down its length, cutting a
+cane by length after it was joined end to end, and cutting a tiled sheet by width or length.
+slow/estimates.stet measured 600 random cuts of each kind below, against a count of two million
+points in each part. These are the worst misses for any color in any part:
+
+| What was cut | Out by at most |
+|-|-|
+| A twisted roll of three layers, each 2 to 8 mm thick | a gram plus 0.2% |
+| The same at ten times the size | a gram plus 0.7% |
+| The roll split, restacked and twisted again | a gram plus 0.7% |
+| The roll tiled, in up to 100 x 100 slices | a gram plus 0.9% |
+| The roll turned, flattened and rolled up to four more times | a gram plus 1.0% |
+
+That's for one cut. A part passes its error on to whatever is made of it, even by an exact cut. No
+cut of either kind gains or loses a gram.
+
 ## What's proved and what's tested
 
 Proved, for every recipe that's accepted:
 - No step but a new slab changes how many grams of each color are on the bench, so what's left at
   the end weighs just what the slabs did, and a sheet and its rest hold every gram of their cane.
   Weighing a slab is only tested.
-- Given how much of a color lies in each part of a cut, every part gets its share to within a gram,
-  and a part with none gets none. Finding those amounts, who gets the odd grams, and handing the
-  shares to the parts are only tested.
+- Given how much of a color lies in each part of a cut, every part is weighed at less than a gram
+  from its share, and at just its share if that's a whole number, so a part with none gets none.
+  Finding those amounts, which includes knowing that a cut is exact, is only tested. So are who gets
+  the odd grams, and passing the weights on to the report.
 - When a piece of one color is cut in two, each part is weighed at its share to the nearest gram, or
   at either gram within a billionth of a gram of a tie. Measuring the two parts, to 15 digits, and
   passing those weights on to the report are only tested.
@@ -113,8 +142,10 @@ Only tested:
 - Measuring a layer, against the known thicknesses of stacks, twists, rings, rolls, threads and
   trimmed skins. In random recipes, plain clay must never measure thinner than its piece, and fine
   stripes must be found. NOTES.md says what counts as a layer, and how exact the measure is.
-- The grams in each part of a cut, against known amounts in stacks, twists and sheets, and against
-  the model's specks in rolled and joined clay.
+- The grams in each part of an exact cut, against its share by length, in random stacks of any weight
+  and in random twisted rolls that are worked further, then cut and tiled.
+- The grams in each part of an estimated cut, against known amounts in stacks, sheets and random
+  twisted rolls, and against the model's specks in rolled and joined clay.
 - Reading recipes, accepting the good ones, the report's words and the pictures, including that a
   color's area in a slice matches its weight.
 
