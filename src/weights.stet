@@ -230,13 +230,8 @@ proof fn slack_makes_no_gram(shortfalls: [i128], whole: Int, slack: Int) {
     every at in 0..shortfalls.size { shortfalls[at] < whole - slack }
   }
 
-  if every shortfall in shortfalls { shortfall <= slack } {
-    sum_bounds(shortfalls, shortfall => shortfall, -whole, slack)
-  }
-
   if shortfalls.sum() == 0 and every shortfall in shortfalls { shortfall >= -slack } {
     prove every at in 0..shortfalls.size { shortfalls[at] < whole - slack } by {
-      sum_without(shortfalls, at, shortfall => shortfall)
       sum_bounds(shortfalls.without(at), shortfall => shortfall, -slack, whole)
     }
   }
