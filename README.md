@@ -92,11 +92,11 @@ points in each part. These are the worst misses for any color in any part:
 
 | What was cut | Out by at most |
 |-|-|
-| A twisted roll of three layers, each 2 to 8 mm thick | a gram plus 0.2% |
-| The same at ten times the size | a gram plus 0.7% |
-| The roll split, restacked and twisted again | a gram plus 0.7% |
-| The roll tiled, in up to 100 x 100 slices | a gram plus 0.9% |
-| The roll turned, flattened and rolled up to four more times | a gram plus 1.0% |
+| A twisted roll of three layers, each 2 to 8 mm thick | a gram plus 0.18% |
+| The same at ten times the size | a gram plus 0.70% |
+| The roll split, restacked and twisted again | a gram plus 0.71% |
+| The roll tiled, in up to 100 x 100 slices | a gram plus 0.94% |
+| The roll turned, flattened and rolled up to four more times | a gram plus 1.00% |
 
 That's for one cut. A part passes its error on to whatever is made of it, even by an exact cut. No
 cut of either kind gains or loses a gram.
