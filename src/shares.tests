@@ -2,6 +2,7 @@
 import ./recipe
 import ./session { Session }
 import ./specks { Amount, Model, Move, Moves }
+import ./steps { Mistake }
 
 const colors: List<Text> = ["white", "blue", "red"]
 
@@ -140,6 +141,10 @@ fn Roll.sheet(self) -> Model {
   Model { is_log: false, size, speck: [0.3, 0.2, 0.1] }
 }
 
+fn fits_bench(side: F64, other_side: F64) -> Bool {
+  Model { is_log: false, size: [side, other_side, 1.0], speck: [0.0; 3] }.is_allowed()
+}
+
 test "a cane that's worked in any way that keeps its mix even is cut and tiled by length" (
   roll: Roll,
   moves: Moves,
@@ -155,11 +160,20 @@ test "a cane that's worked in any way that keeps its mix even is cut and tiled b
 
   lengths = parts.map(part => Int(part))
   cane.add("stretch it to {12 * lengths.sum()}\n")
+  shrink = (model.size[2] / F64(12 * lengths.sum())).sqrt()
+  (width, height) = (model.size[0] * shrink, model.size[1] * shrink)
+  if not fits_bench(width, height) {
+    expect follow(cane) fails Mistake { .. }
+    return
+  }
+
   expect_shared_by_length(cane, cut_line(lengths, 12), lengths)
-  expect_shared_by_length(cane, "tile it 4 x 3 thick {lengths[0]} staggered into sheet rest", [
-    lengths[0],
-    lengths[1..].sum(),
-  ])
+  tiling = "tile it 4 x 3 thick {lengths[0]} staggered into sheet rest"
+  if fits_bench(4.0 * width, 3.0 * height) {
+    expect_shared_by_length(cane, tiling, [lengths[0], lengths[1..].sum()])
+  } else {
+    expect follow(cane + tiling) fails Mistake { .. }
+  }
 }
 
 test "a stack that's trimmed along its length before it's twisted is still cut exactly" {
