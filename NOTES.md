@@ -1,10 +1,10 @@
 # Notes
 
 ## Open questions about the spec
-None.
+- A piece within 1% of a trim's size "simply comes out at SIZE", and the ticket doesn't say what its other sides do. Leaving them alone would make or lose clay, against rule 4. So both give by the same factor, as in `stretch`: 202 x 100 x 40, trimmed to 200 by width, becomes 200 x 100.5 x 40.2. Should one of them stay as it was instead?
 
 ## Rules that must always hold
-1. Cutting, tiling and joining never gain or lose a gram of any color.
+1. Cutting, trimming, tiling and joining never gain or lose a gram of any color.
 2. A piece that has been used up can't be used again, not even twice in one step.
 3. Every pixel of a slice shows the lump whose clay my steps really carried there.
 4. No step changes how much clay there is: the sizes, the weights and the pictures agree.
@@ -12,8 +12,10 @@ None.
 6. A mistake in my recipe is reported with its line, and nothing is written.
 7. Every slice of a tiled piece is in the sheet exactly once, and the sheet's pattern, right through, is what I'd get by cutting, turning and joining by hand. Clay is turned over, never reflected.
 8. A tiled sheet and its rest together hold every gram of each color that the piece did, and just its volume.
-9. A piece of one color, cut in two, gives each part its share to the nearest gram.
-10. When a cane of slabs that has the same mix in every cross-section is cut by length or tiled, each part is less than a gram from its share of each color, and gets exactly its share where that's a whole number. README.md lists the steps that keep a cane so.
+9. A piece of one color, cut in two or trimmed into a piece and its scrap, gives each part its share to the nearest gram.
+10. When a cane of slabs that has the same mix in every cross-section is cut or trimmed by length or tiled, each part is less than a gram from its share of each color, and gets exactly its share where that's a whole number. README.md lists the steps that keep a cane so.
+11. After a trim, the piece measures just SIZE along that axis.
+12. What was at the middle of a piece is still at its middle after a trim.
 
 ## Other rules
 - Slabs count as steps, and colors and slices don't. There's one warning at most. If layers tie for the thinnest, it may name any of them.
@@ -22,12 +24,14 @@ None.
 - A slab's weight is rounded to the nearest gram, which may be 0. A cut that's estimated shares each color by where the samples of each part find it, or by volume if none does. With bold layers, each part has to be within a gram plus 2% of its share. A part takes from 16,384 to about a million samples, so a cut is slower where a color is scarce.
 - A color's odd grams go to the parts that rounding has cost the most so far, and in a tie to the earlier part, so equal parts weigh the same to within a gram. A tie between unequal parts may still go either way if the cut isn't at round percentages. A share counts as whole, and so is met exactly, if it misses a whole number by under a hundred-millionth of its color's weight and under 0.01 g, or less in a cut of 100 parts or more.
 - Every side of a piece stays between 0.001 mm and 100 m, a twist is at most 1,000 turns, and a slice leans at most 90 degrees.
-- A log stays round when it's stretched, twisted, cut or joined to other logs by length, or turned so that it still lies along the length, and so does its rest after tiling. Before any other step it's knocked square, and a cut's places and the width that flattening keeps are measured after that.
+- A log stays round when it's stretched, twisted, cut, trimmed or joined to other logs by length, or turned so that it still lies along the length, and so does its rest after tiling. Before any other step it's knocked square, and a cut's places, a trim's size and the width that flattening keeps are measured after that.
 - A `slice` line doesn't use up its piece, and one along a log doesn't knock it square. So it shows the round log's inside, which has another size and pattern than the face of a `cut` at the same place.
 - A new piece may take the name of one that's used up, but not of one that's still on the bench. `as`, `into`, `by` and `at` can't be names.
 - In tiling, sizes that differ by less than a billionth, or by a billionth of a millimeter below 1 mm, are the same size. Any more that's left over is clay, so a rest that's shorter than 0.001 mm is a mistake whether it's named or not.
 - Columns and rows are written without a decimal point. `woven` needs square slices even in a sheet of 1 x 1.
 - A tiled sheet and its rest weigh what a `cut` at that place would give, and both are sampled for the warning.
+- A piece that's exactly 1% over or under a trim's size is within 1%, with the same allowance for rounding as in tiling.
+- A trim is weighed as a cut into two parts, the piece and then its scrap. So it can differ by a gram from cutting in three and joining the ends, or by more if it's estimated. The two ends are never pieces by themselves, so only the joined scrap is held to the size limits and sampled for the warning.
 - Pictures replace files of the same name, and nothing else in the folder is touched, so a longer recipe's old pictures stay.
 - Sizes are reported to a tenth of a millimeter, or two digits below 1, so a slice at a reported size may be refused as just outside. `100%` is always inside.
 - A slice that runs exactly along a seam shows the clay on its far side, as you look at it.
