@@ -56,13 +56,13 @@ test "so is one that goes through every kind of step" {
     :flatten(4, :length),
     :roll,
     :twist(9),
-    :trim(:length, 4),
+    :cut_once(:length, 4),
     :turn(:width, 1),
     :add_slab(:width, 5, false),
     :twist(2),
     :round,
     :stretch(9),
-    :trim(:height, 6),
+    :cut_once(:height, 6),
     :square,
     :turn(:height, 1),
     :turn(:length, 1),
@@ -100,7 +100,7 @@ test "so is one in any sheet that's tiled from a block or a log" (
 test "a part can be cut down to a micron, and no further" {
   to_a_micron = [Move.cut_evenly(:height, 7)] + List.filled(3, Move.cut_evenly(:height, 9))
   expect_round_trip(to_a_micron, (1, 1, 1))
-  expect_round_trip(to_a_micron + [Move.trim(:height, 5)], (1, 1, 1))
+  expect_round_trip(to_a_micron + [Move.cut_once(:height, 5)], (1, 1, 1))
 }
 
 // Has the grams of the first two colors in each part that the last step made.

@@ -29,7 +29,7 @@ pub type Pattern = plain | mirrored | woven | staggered
 pub type Move =
   | add_slab(Way, thickness: Amount, goes_first: Bool)
   | join(Way, Others, place_in_row: Amount)
-  | trim(Way, tenths: Amount)
+  | cut_once(Way, tenths: Amount)
   | cut_evenly(Way, knives: Amount)
   | cut_twice(Way, first: Amount, second: Amount)
   | tile(Sheet)
@@ -292,7 +292,7 @@ pub fn Model.make(edit self, move: Move, number: Int) -> Text {
       @join(way, pieces, place)
       "{lines}join {names.join(" ")} as it by {way.name}"
     }
-    :trim(way, tenths) => {
+    :cut_once(way, tenths) => {
       @face_knife(way)
       "{@cut(way, [F64(tenths) / 10.0], number)} at {tenths * 10}%"
     }
