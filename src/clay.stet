@@ -134,6 +134,29 @@ pub fn Clay.portion(edit self, piece: FormId, axis: Axis, from: F64, to: F64) ->
   @add(Shape { ..whole, size }, :cut_from(form, axis, span))
 }
 
+// What's left when the same amount comes off both ends, so that it measures `kept` along the axis.
+pub fn Clay.middle(edit self, piece: FormId, axis: Axis, kept: F64) -> FormId {
+  form = @ready_to_cut(piece, axis)
+  whole = @shape(form)
+  reach = kept / axis.of(whole.size)
+  shape = Shape { ..whole, size: axis.replaced(whole.size, kept) }
+  @add(shape, :cut_from(form, axis, Span { low: -reach, high: reach }))
+}
+
+// The two ends that come off that middle, joined in their order.
+pub fn Clay.ends(edit self, piece: FormId, axis: Axis, kept: F64) -> FormId {
+  form = @ready_to_cut(piece, axis)
+  whole = @shape(form)
+  removed = axis.of(whole.size) - kept
+  share = removed / 2.0 / axis.of(whole.size)
+  near = @portion(form, axis, 0.0, share)
+  far = @portion(form, axis, 1.0 - share, 1.0)
+  joined = @join([near, far], axis)
+
+  // Their size is known better than adding them up has left it.
+  @add(Shape { ..whole, size: axis.replaced(whole.size, removed) }, :resized(joined))
+}
+
 // The directions in which flattened clay may spread.
 pub type Spread = both_ways | keeping_width | keeping_length
 

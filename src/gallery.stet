@@ -35,7 +35,7 @@ fn step_card(session: Session, warning: Warning?, index: Size, resolution: Resol
   outcome = session.outcomes[index]
   clay = session.studio.clay
   forms = outcome.pieces.map(piece => piece.form)
-  axis = if outcome.step.action is :cut(along, _) { along } else { Axis.width }
+  axis = if outcome.step.action is :cut(along, _) | :trim(along, _) { along } else { Axis.width }
   var card = Card {
     title: report.step_title(session, index),
     notes: report.step_notes(session, index),
@@ -61,7 +61,7 @@ fn second_view(action: Action) -> (Plane, Text)? {
     :join(_) | :work(_) =>
       (Plane { axis: :length, fraction: 0.5 }, "a slice halfway along the length")
     :tile(_) => (Plane { axis: :height, fraction: 1.0 }, "the sheet from straight above")
-    :slab(_, _, _) | :cut(_, _) => none
+    :slab(_, _, _) | :cut(_, _) | :trim(_, _) => none
   }
 }
 

@@ -273,3 +273,22 @@ test "a tile step's picture ends with the sheet from above, showing each slice's
 
   expect rows.join("/") == expected
 }
+
+test "a trim's picture is that of a cut which gives the same two parts" {
+  way = each(Way.all).name
+  start = eight_boxes() + each("", "round it\n")
+  by_hand = """
+    cut it into near it far by {way} at 25% 75%
+    join it near far as it by {way}
+    halve it into it scrap by {way}
+    """
+
+  cut = session.follow(recipe.parse(start + by_hand))
+  size = cut.studio.clay.size(cut.studio.bench.look_at("it").form)
+  kept = (Axis.from_name(way) else panic("it's an axis")).of(size)
+  trimmed = session.follow(recipe.parse("{start}trim it to {kept} by {way} into scrap"))
+  [card, expected] = [trimmed, cut].map(done => step_card(done, none, done.outcomes.size - 1, 30))
+    else panic("there are two")
+  expect card.picture == expected.picture
+  expect card.notes.map(note => Text(note.cut(':').0)) == ["it", "scrap"]
+}

@@ -184,3 +184,23 @@ test "a sheet and its rest are both sampled for the warning" with scenarios {
     expect report.contains("\n  In {name}, ") and report.contains(" is down to 0.1 mm.\n")
   })
 }
+
+test "a trimmed piece and its scrap are both sampled for the warning" with scenarios {
+  sandwich = """
+    color white white
+    color blue blue
+    slab a white 30 x 30 x 2
+    slab b blue 30 x 30 x 6
+    slab c white 30 x 30 x 2
+    stack a b c as it
+    """
+  (size, layer) = each((6.2, "In it, white"), (5.8, "In skins, blue"))
+  with_recipe("{sandwich}\ntrim it to {size} by height into skins", () => {
+    report = run_command("in").stdout
+    expect report.contains("\nWarning: step 5 (line 7) is the first ") == (size == 6.2)
+
+    // The scrap's two slivers of blue meet, and are one layer.
+    thickness = if size == 6.2 { 0.1 } else { 0.2 }
+    expect run_command("in --thin 0.3").stdout.contains("\n  {layer} is down to {thickness} mm.\n")
+  })
+}

@@ -18,6 +18,7 @@ type Verb =
   | join
   | cut
   | halve
+  | trim
   | tile
   | flatten
   | stretch
@@ -52,6 +53,7 @@ fn Recipe.add_line(edit self, edit words: Words) {
     :join => @add_step(read_join(edit words, (edit rest) => rest.axis_after("by", :width)))
     :cut => @add_step(read_cut(edit words))
     :halve => @add_step(read_halve(edit words))
+    :trim => @add_step(read_trim(edit words))
     :tile => @add_step(read_tile(edit words))
     :flatten => @add_work(edit words, read_flatten)
     :stretch => @add_work(edit words, read_stretch)
@@ -149,6 +151,17 @@ fn read_halve(edit words: Words) -> Step {
 
 fn even_knives(parts: Size) -> List<Position> {
   List.filled_by(parts - 1, at => Position.percent(100.0 * F64(at + 1) / F64(parts)))
+}
+
+// The trimmed piece keeps its name, and comes before any scrap.
+fn read_trim(edit words: Words) -> Step {
+  name = words.name()
+  words.keyword("to")
+  size = words.millimeters()
+  axis = words.axis_after("by", :length)
+  var outputs: List<Text> = [name]
+  if words.accept("into") { outputs.push(words.name()) }
+  step(words, [name], outputs, :trim(axis, size))
 }
 
 fn read_tile(edit words: Words) -> Step {

@@ -18,6 +18,9 @@ test "each kind of step is read" {
     == ("a", "b c d e", :cut(:length, [:percent(25.0), :percent(50.0), :percent(75.0)]))
   expect meaning("cut a into b c d by height at 2 80%")
     == ("a", "b c d", :cut(:height, [:millimeters(2.0), :percent(80.0)]))
+  expect meaning("trim a to 200") == ("a", "a", :trim(:length, 200.0))
+  expect meaning("trim a to 2.5 by height into b") == ("a", "a b", :trim(:height, 2.5))
+  expect meaning("trim to to 9 into trim") == ("to", "to trim", :trim(:length, 9.0))
   expect meaning("tile a 5 x 4 into b") == ("a", "b", :tile(Tiling { extent: :counted(5, 4) }))
   expect meaning("tile thick 1 x 100 thick 2.5 into tile thick")
     == ("thick", "tile thick", :tile(Tiling { extent: :counted(1, 100), thickness: 2.5 }))
@@ -87,6 +90,11 @@ test complaint {
   "tile a 2 x 2 woven mirrored into b" => `2: expected "into", but found "mirrored"`
   "tile a 2 x 2 woven thick 1 into b"  => `2: expected "into", but found "thick"`
   "tile a covering 9 x 9 into b"       => `2: expected "thick", but found "into"`
+  "trim a 9"                           => `2: expected "to", but found "9"`
+  "trim a to 50%"                      => `2: expected a size from 0.001 to 100000 mm, but found "50%"`
+  "trim a to 9 into"                   => "2: expected a name, but found the end of the line"
+  "trim a to 9 into b c"               => `2: expected the end of the line, but found "c"`
+  "trim a to 9 into b by width"        => `2: expected the end of the line, but found "by"`
   "roll"                               => "2: expected a name, but found the end of the line"
   "turn a 45"                          => `2: expected a multiple of 90 degrees, but found "45"`
   "roll a\u{1b}"                       => "2: there's a character that can't be printed"

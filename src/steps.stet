@@ -16,6 +16,7 @@ pub type Action =
   | slab(color: ColorId, size: Vector, grams: Size)
   | join(Axis)
   | cut(Axis, knives: List<Position>)
+  | trim(Axis, size: F64)
   | tile(Tiling)
   | work(Work)
 
@@ -25,7 +26,7 @@ pub fn Action.fits(self, inputs: Size, outputs: Size) -> Bool {
     :slab(_, _, _) => inputs == 0 and outputs == 1
     :join(_) => inputs >= 2 and outputs == 1
     :cut(_, knives) => inputs == 1 and outputs == knives.size + 1
-    :tile(_) => inputs == 1 and 1 <= outputs <= 2
+    :trim(_, _) | :tile(_) => inputs == 1 and 1 <= outputs <= 2
     :work(_) => inputs == 1 and outputs == 1
   }
 }

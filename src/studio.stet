@@ -6,6 +6,7 @@ import ./slices { Plane }
 import ./space { Axis, millimeters_text_rounded_down }
 import ./steps { Mistake, Position, Slice, Step, Tiling, Work, is_nearly_workable, workable_sizes }
 import ./tiles { Slicing }
+import ./trims
 import ./weights { ColorId, Weights }
 
 pub type Studio { pub readonly clay: Clay, pub readonly bench: Bench }
@@ -206,6 +207,7 @@ fn make(edit clay: Clay, step: Step, used: [Piece]) -> Made {
       is_same_mix = clay.has_same_mix(used[0].form, axis)
       Made { pieces: scales.weigh_parts(clay, used[0].weights, parts, is_same_mix) }
     }
+    :trim(axis, size) => Made { pieces: trim(edit clay, used[0], axis, size, step) }
     :tile(tiling) => tile(edit clay, used[0], tiling, step)
     :work(how) => one_piece(work(edit clay, used[0].form, how), used[0].weights)
   }
@@ -242,6 +244,15 @@ fn cut(edit clay: Clay, piece: FormId, axis: Axis, knives: [Position], line: Int
   }
 
   parts
+}
+
+// The piece and its scrap are weighed as the two parts of a cut.
+fn trim(edit clay: Clay, piece: Piece, axis: Axis, size: F64, step: Step) -> List<Piece> {
+  form = clay.ready_to_cut(piece.form, axis)
+  trims.check(step, axis, size, axis.of(clay.size(form)))
+  middle = clay.middle(form, axis, size)
+  scrap = clay.ends(form, axis, size)
+  scales.weigh_parts(clay, piece.weights, [middle, scrap], clay.has_same_mix(form, axis))
 }
 
 fn tile(edit clay: Clay, cane: Piece, tiling: Tiling, step: Step) -> Made {

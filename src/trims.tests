@@ -1,0 +1,121 @@
+import ./recipe
+import ./report
+import ./session { Session }
+
+const palette = "color white #ffffff\ncolor blue #26407a\ncolor red #b5512f\n"
+
+fn follow(steps: Str) -> Session { session.follow(recipe.parse(palette + steps)) }
+
+// What the report says under the last step, or the mistake in it.
+fn last_notes(steps: Str) -> Text {
+  followed = follow(steps) catch mistake {
+    expect mistake.line == (palette + steps).lines().size
+    return mistake.message
+  }
+
+  report.step_notes(followed, followed.outcomes.size - 1).join("\n")
+}
+
+// What the report says from the first trim on, up to the list of what's left.
+fn report_from_trimming(steps: Str) -> Text {
+  lines = report.text(follow(steps), none).lines()
+  start = lines.find_where(line => line.contains(": trim ")) else panic("nothing is trimmed")
+  end = lines.find("") else panic("a blank line ends the steps")
+  lines[start..end].join("\n")
+}
+
+test "a plate is trimmed by width, and then by length" {
+  steps = """
+    slab a white 250 x 200 x 2
+    slab b blue 250 x 200 x 4
+    stack a b as plate
+    trim plate to 200 by width into sides
+    trim plate to 150 into ends
+    """
+
+  expect report_from_trimming(steps) == """
+    Step 4: trim plate to 200 by width into sides
+      plate: block 200 x 200 x 6 mm, 152 g white + 304 g blue
+      sides: block 50 x 200 x 6 mm, 38 g white + 76 g blue
+    Step 5: trim plate to 150 into ends
+      plate: block 200 x 150 x 6 mm, 114 g white + 228 g blue
+      ends: block 200 x 50 x 6 mm, 38 g white + 76 g blue
+    """
+}
+
+test "a log that's trimmed by length stays round, and its scrap may take a used-up name" {
+  steps = """
+    slab a white 240 x 250 x 2
+    slab b blue 240 x 250 x 3
+    slab c red 240 x 250 x 6
+    stack a b c as cane
+    roll cane
+    twist cane 180
+    trim cane to 125 into a
+    """
+
+  expect report_from_trimming(steps) == """
+    Step 7: trim cane to 125 into a
+      cane: log 58 mm across and 125 long, 114 g white + 171 g blue + 342 g red
+      a: log 58 mm across and 125 long, 114 g white + 171 g blue + 342 g red
+    """
+}
+
+test "a log that's trimmed by width is knocked square first" {
+  steps = """
+    slab bar red 40 x 100 x 40
+    round bar
+    trim bar to 30 by width into scrap
+    """
+
+  expect report_from_trimming(steps) == """
+    Step 3: trim bar to 30 by width into scrap
+      bar: block 30 x 100 x 40 mm, 228 g red
+      scrap: block 10 x 100 x 40 mm, 76 g red
+    """
+}
+
+test "the scrap has the two ends in their order" {
+  steps = """
+    slab a white 100 x 100 x 2
+    slab b blue 100 x 100 x 6
+    slab c red 100 x 100 x 2
+    stack a b c as s
+    trim s to 6 by height into skins
+    halve skins into under over by height
+    """
+
+  expect report_from_trimming(steps) == """
+    Step 5: trim s to 6 by height into skins
+      s: block 100 x 100 x 6 mm, 114 g blue
+      skins: block 100 x 100 x 4 mm, 38 g white + 38 g red
+    Step 6: halve skins into under over by height
+      under: block 100 x 100 x 2 mm, 38 g white
+      over: block 100 x 100 x 2 mm, 38 g red
+    """
+}
+
+// Trims a white slab that's 200 wide, 100 long and 10 high, with another piece beside it.
+fn trimmed(words: Str) -> Text {
+  last_notes("slab other red 1 x 1 x 1\nslab a white 200 x 100 x 10\ntrim {words}")
+}
+
+test trimmed {
+  "a to 80"            => `20 mm comes off a, so name the scrap after "into"`
+  "a to 80 into a"     => "there's already a piece named a"
+  "a to 80 into other" => "there's already a piece named other"
+  "b to 80 into ends"  => "there's no piece named b"
+  "a to 150 into ends" => "the length of a is only 100 mm"
+}
+
+test "a second trim needs its own scrap" {
+  expect last_notes("slab a white 200 x 100 x 10\ntrim a to 150 by width into sides\ntrim a to 80")
+    == `20 mm comes off a, so name the scrap after "into"`
+}
+
+test "only the joined scrap is held to the size limits, and not each end" {
+  expect last_notes("slab a red 9 x 0.011 x 9\ntrim a to 0.01 into b")
+    == "a: block 9 x 0.01 x 9 mm, 0 g\nb: block 9 x 0.001 x 9 mm, 0 g"
+  expect last_notes("slab a red 9 x 0.0109 x 9\ntrim a to 0.01 into b")
+    == "the piece's length would no longer be from 0.001 to 100000 mm"
+}
