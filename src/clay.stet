@@ -173,11 +173,12 @@ pub fn Clay.flatten(edit self, piece: FormId, height: F64, spread: Spread) -> Fo
   @add(Shape { outline: :block, size: vec3(width, height, footprint / width) }, :resized(block))
 }
 
-pub fn Clay.stretch(edit self, piece: FormId, length: F64) -> FormId {
-  shape = @shape(piece)
-  shrink = (shape.size.z / length).sqrt()
-  size = vec3(shape.size.x * shrink, shape.size.y * shrink, length)
-  @add(Shape { ..shape, size }, :resized(piece))
+// Brings the piece to this extent along the axis. Its other two sides give by the same factor.
+pub fn Clay.stretch(edit self, piece: FormId, extent: F64, axis: Axis = :length) -> FormId {
+  form = @ready_to_cut(piece, axis)
+  shape = @shape(form)
+  shrink = (axis.of(shape.size) / extent).sqrt()
+  @add(Shape { ..shape, size: axis.replaced(shape.size.scale(shrink), extent) }, :resized(form))
 }
 
 // Gives joined slices their sheet's size, which is known better than adding them up has left it.

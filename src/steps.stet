@@ -73,5 +73,8 @@ pub fn is_nearly_workable(millimeters: F64) -> Bool {
   is_workable(millimeters * (1.0 + 1e-7)) or is_workable(millimeters * (1.0 - 1e-7))
 }
 
+// How far rounding may have left a size from what the potter knows it to be.
+pub fn slack(size: F64) -> F64 { 1e-9 * max(size, 1.0) }
+
 // Something that's wrong with a line of the recipe.
 pub data Mistake { line: Int, message: Text }

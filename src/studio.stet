@@ -249,7 +249,10 @@ fn cut(edit clay: Clay, piece: FormId, axis: Axis, knives: [Position], line: Int
 // The piece and its scrap are weighed as the two parts of a cut.
 fn trim(edit clay: Clay, piece: Piece, axis: Axis, size: F64, step: Step) -> List<Piece> {
   form = clay.ready_to_cut(piece.form, axis)
-  trims.check(step, axis, size, axis.of(clay.size(form)))
+  if not trims.needs_knife(step, axis, size, axis.of(clay.size(form))) {
+    return [Piece { form: clay.stretch(form, size, axis), weights: piece.weights }]
+  }
+
   middle = clay.middle(form, axis, size)
   scrap = clay.ends(form, axis, size)
   scales.weigh_parts(clay, piece.weights, [middle, scrap], clay.has_same_mix(form, axis))

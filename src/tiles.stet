@@ -5,7 +5,7 @@ import ./space {
   Vector, millimeters_text, millimeters_text_rounded_down, millimeters_text_rounded_up,
 }
 import ./steps {
-  Count, Layout, Mistake, Step, Tiling, allowed_counts, is_nearly_workable, workable_sizes,
+  Count, Layout, Mistake, Step, Tiling, allowed_counts, is_nearly_workable, slack, workable_sizes,
 }
 
 // How a cane is sliced. The thickness is in millimeters.
@@ -13,9 +13,6 @@ pub data Slicing { columns: Count, rows: Count, thickness: F64 }
 
 // The length of cane that the slices take.
 pub fn Slicing.length(self) -> F64 { F64(@columns * @rows) * @thickness }
-
-// How far rounding may have left a size from what the potter knows it to be.
-fn slack(size: F64) -> F64 { 1e-9 * max(size, 1.0) }
 
 fn is_same_size(a: F64, b: F64) -> Bool { (a - b).abs() <= slack(a) }
 

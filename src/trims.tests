@@ -95,22 +95,86 @@ test "the scrap has the two ends in their order" {
     """
 }
 
+test "a piece that's over by more than 1% is cut, and one that's the size is left as it is" {
+  steps = """
+    slab a white 202.5 x 100 x 40
+    trim a to 200 by width into scrap
+    trim a to 100
+    """
+
+  expect report_from_trimming(steps) == """
+    Step 2: trim a to 200 by width into scrap
+      a: block 200 x 100 x 40 mm, 1520 g white
+      scrap: block 2.5 x 100 x 40 mm, 19 g white
+    Step 3: trim a to 100
+      a: block 200 x 100 x 40 mm, 1520 g white
+    """
+}
+
 // Trims a white slab that's 200 wide, 100 long and 10 high, with another piece beside it.
 fn trimmed(words: Str) -> Text {
   last_notes("slab other red 1 x 1 x 1\nslab a white 200 x 100 x 10\ntrim {words}")
 }
 
 test trimmed {
-  "a to 80"            => `20 mm comes off a, so name the scrap after "into"`
-  "a to 80 into a"     => "there's already a piece named a"
-  "a to 80 into other" => "there's already a piece named other"
-  "b to 80 into ends"  => "there's no piece named b"
-  "a to 150 into ends" => "the length of a is only 100 mm"
+  "a to 80"             => `20 mm comes off a, so name the scrap after "into"`
+  "a to 80 into a"      => "there's already a piece named a"
+  "a to 80 into other"  => "there's already a piece named other"
+  "b to 80 into ends"   => "there's no piece named b"
+  "a to 150 into ends"  => "the length of a is only 100 mm, which is more than 1% short of 150"
+  "a to 101.1"          => "the length of a is only 100 mm, which is more than 1% short of 101.1"
+  "a to 101"            => "a: block 199 x 101 x 10 mm, 380 g white"
+  "a to 199 by width"   => "a: block 199 x 100.3 x 10 mm, 380 g white"
+  "a to 9.91 by height" => "a: block 200.9 x 100.5 x 9.9 mm, 380 g white"
+  "a to 99"             => `1 mm comes off a, so name the scrap after "into"`
+  "a to 101 into ends"  => "a is already within 1% of 101 mm, so no clay comes off to become ends"
 }
 
-test "a second trim needs its own scrap" {
-  expect last_notes("slab a white 200 x 100 x 10\ntrim a to 150 by width into sides\ntrim a to 80")
+test "a second trim needs its own scrap, and only if clay comes off" {
+  slab = "slab a white 200 x 100 x 10\n"
+  expect last_notes("{slab}trim a to 150 by width into sides\ntrim a to 80")
     == `20 mm comes off a, so name the scrap after "into"`
+  expect last_notes("{slab}trim a to 80 into ends\ntrim a to 200 by width into sides")
+    == "a is already within 1% of 200 mm, so no clay comes off to become sides"
+}
+
+test "197 mm is too short for 200" {
+  expect last_notes("slab a white 197 x 100 x 10\ntrim a to 200 by width")
+    == "the width of a is only 197 mm, which is more than 1% short of 200"
+}
+
+test "a log that needs no knife stays round by length, and is knocked square by another axis" {
+  log = "slab bar red 40 x 100 x 40\nround bar\n"
+  expect last_notes("{log}trim bar to 101") == "bar: log 44.9 mm across and 101 long, 304 g red"
+  expect last_notes("{log}trim bar to 40.4 by height")
+    == "bar: block 39.8 x 99.5 x 40.4 mm, 304 g red"
+  expect last_notes("{log}trim bar to 45.1 by width")
+    == "the width of bar is only 40 mm, which is more than 1% short of 45.1"
+}
+
+type Hundredths = Int where 1 <= it <= 9_000_000
+
+test "a piece that's just 1% over or under needs no knife, but a hair more is too much" (
+  hundredths: Hundredths,
+) {
+  size = F64(hundredths) / 100.0
+  hair = 1e-6 * max(size / 100.0, 1.0)
+  (percent, extra, answer) = each(
+    (101, 0.0, "a: block"),
+    (99, 0.0, "a: block"),
+    (101, hair, "so name the scrap"),
+    (99, -hair, "more than 1% short"),
+  )
+
+  // Cutting the piece from a longer one leaves some rounding in its length.
+  length = F64(hundredths * percent) / 10_000.0 + extra
+  piece = "slab long red 9 x {length + 70.7} x 9\ncut long into end a at 70.7"
+  expect last_notes("{piece}\ntrim a to {size}").contains(answer)
+}
+
+test "a piece can't give past the size limits" {
+  expect last_notes("slab a red 100000 x 101 x 9\ntrim a to 100")
+    == "the piece's width would no longer be from 0.001 to 100000 mm"
 }
 
 test "only the joined scrap is held to the size limits, and not each end" {
