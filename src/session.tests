@@ -62,6 +62,8 @@ test "so is one that goes through every kind of step" {
     :twist(2),
     :round,
     :stretch(9),
+    :trim(:length, 3),
+    :trim_a_hair(:width, 1),
     :cut_once(:height, 6),
     :square,
     :turn(:height, 1),
@@ -86,6 +88,12 @@ test "so is one that's pressed to fit, cut in several and flattened each way, in
     Move.turn(way, 3),
   )
 
+  expect_round_trip([each(Move.flip, Move.roll), move], each((1, 2, 8), (6, 9, 3)))
+}
+
+test "so is one in a block or a log that's trimmed, with a knife or without" {
+  way = each(Way.all)
+  move = each(Move.trim(way, 6), Move.trim_a_hair(way, 1), Move.trim_a_hair(way, 9))
   expect_round_trip([each(Move.flip, Move.roll), move], each((1, 2, 8), (6, 9, 3)))
 }
 

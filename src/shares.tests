@@ -121,6 +121,8 @@ fn keeps_mix_even(move: Move) -> Bool {
   match move {
     :add_slab(way, _, _) | :join(way, _, _) => way != :length
     :cut_once(way, _) | :cut_evenly(way, _) | :cut_twice(way, _, _) => way == :length
+    :trim(way, _) => way == :length
+    :trim_a_hair(_, _) => true
     :turn(way, quarters) => way == :length or quarters % 2 == 0
     :tile(_) => false
     :flatten(_, _) | :stretch(_) | :roll | :twist(_) | :flip | :square | :round => true

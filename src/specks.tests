@@ -32,6 +32,8 @@ pub type Move =
   | cut_once(Way, tenths: Amount)
   | cut_evenly(Way, knives: Amount)
   | cut_twice(Way, first: Amount, second: Amount)
+  | trim(Way, tenths: Amount)
+  | trim_a_hair(Way, Amount)
   | tile(Sheet)
   | flatten(Amount, Keeping)
   | stretch(Amount)
@@ -211,6 +213,24 @@ fn Model.cut(edit self, way: Way, knives: [F64], number: Int) -> Text {
   "cut it into {names.join(" ")} by {way.name}"
 }
 
+// The speck has to be in the middle that's kept. Returns the recipe's line.
+fn Model.trim(edit self, way: Way, size: F64, scrap: Str) -> Text {
+  i = Int(way)
+  line = "trim it to {size} by {way.name}"
+  over = @size[i] - size
+  if over > 0.01 * size {
+    @note_part(over)
+    @size[i] = size
+    return "{line} into {scrap}"
+  }
+
+  var pressed = copy @size
+  for edit side in pressed { side *= (@size[i] / size).sqrt() }
+  pressed[i] = size
+  @press(pressed)
+  line
+}
+
 pub fn Pattern.word(self) -> Text {
   if self == :plain { "" } else { @name }
 }
@@ -305,6 +325,15 @@ pub fn Model.make(edit self, move: Move, number: Int) -> Text {
       extent = @size[Int(way)]
       knives = [F64(first) / 20.0, F64(second + 10) / 20.0]
       "{@cut(way, knives, number)} at {knives[0] * extent} {knives[1] * extent}"
+    }
+    :trim(way, tenths) => {
+      @face_knife(way)
+      room = @size[Int(way)] - 2.0 * @speck[Int(way)].abs()
+      @trim(way, @size[Int(way)] - room * F64(tenths) / 10.0, "scrap{number}")
+    }
+    :trim_a_hair(way, amount) => {
+      @face_knife(way)
+      @trim(way, @size[Int(way)] / (1.0 + 0.0024 * F64(amount - 5)), "scrap{number}")
     }
     :tile(sheet) => {
       if sheet.pattern != :woven { return @tile(sheet, "scrap{number}") }

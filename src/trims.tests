@@ -1,5 +1,7 @@
+import vectors { vec3 }
 import ./recipe
 import ./report
+import ./sampling
 import ./session { Session }
 
 const palette = "color white #ffffff\ncolor blue #26407a\ncolor red #b5512f\n"
@@ -182,4 +184,73 @@ test "only the joined scrap is held to the size limits, and not each end" {
     == "a: block 9 x 0.01 x 9 mm, 0 g\nb: block 9 x 0.001 x 9 mm, 0 g"
   expect last_notes("slab a red 9 x 0.0109 x 9\ntrim a to 0.01 into b")
     == "the piece's length would no longer be from 0.001 to 100000 mm"
+}
+
+// A cane whose pattern changes in every direction.
+const marbled = """
+  slab a white 120 x 60 x 9
+  slab b blue 120 x 60 x 5
+  stack a b as it
+  slab c red 120 x 40 x 14
+  join it c as it by length
+  twist it 200
+
+  """
+
+// What the piece named "it" measures along the axis, once it's ready for the knife.
+fn extent_after(steps: Str, axis: Axis) -> F64 {
+  studio = follow(steps).studio
+  var clay = copy studio.clay
+  form = clay.ready_to_cut(studio.bench.look_at("it").form, axis)
+  axis.of(clay.size(form))
+}
+
+type Percent = Int where 1 <= it <= 99
+
+test "the piece and its scrap are, right through, what cutting in three and joining give" (
+  axis: Axis,
+  is_log: Bool,
+  kept: Percent,
+) {
+  cane = marbled + if is_log { "roll it\n" } else { "" }
+  extent = extent_after(cane, axis)
+  size = extent * F64(kept) / 100.0
+  by_step = follow("{cane}trim it to {size} by {axis.name} into scrap").studio
+  places = "{(extent - size) / 2.0} {(extent + size) / 2.0}"
+  by_hand = follow(
+    "{cane}cut it into near it far by {axis.name} at {places}\njoin near far as scrap by {axis.name}"
+  ).studio
+  for name in ["it", "scrap"] {
+    (form, expected) = (by_step.bench.look_at(name).form, by_hand.bench.look_at(name).form)
+    outline = by_step.clay.shape(form).outline
+    expect outline == by_hand.clay.shape(expected).outline
+    expect (by_step.clay.size(form) - by_hand.clay.size(expected)).length() < 1e-9
+    for index in 0..200 {
+      point = sampling.point(outline, index)
+      (origin, wanted) = (by_step.clay.trace(form, point), by_hand.clay.trace(expected, point))
+      expect origin.lump == wanted.lump and (origin.point - wanted.point).length() < 1e-6
+    }
+  }
+}
+
+test "a trimmed piece measures just its size, and has the middle that it had" (
+  axis: Axis,
+  is_log: Bool,
+  kept: Percent,
+) {
+  cane = marbled + if is_log { "roll it\n" } else { "" }
+  (share, scrap) = each((F64(kept) / 100.0, "into scrap"), (0.991 + F64(kept) / 5500.0, ""))
+  size = share * extent_after(cane, axis)
+  before = follow(cane).studio.bench.look_at("it").form
+  after = follow("{cane}trim it to {size} by {axis.name} {scrap}").studio
+  form = after.bench.look_at("it").form
+  expect axis.of(after.clay.size(form)) == size
+  middle = vec3(0.0, 0.0, 0.0)
+  expect after.clay.trace(form, middle) == after.clay.trace(before, middle)
+}
+
+test "the scrap's size isn't tipped by adding up its ends" (quarters: Percent) {
+  left = F64(4 * quarters + 1) / 4.0
+  slab = "slab a white {left + 70.0} x 33.3 x 7.7\n"
+  expect last_notes("{slab}trim a to 70 by width into b").contains("b: block {quarters}.3 x ")
 }
