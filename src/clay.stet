@@ -88,7 +88,11 @@ fn Clay.add(edit self, shape: Shape, take source: Source) -> FormId {
     :cut_from(whole, axis, _) => @forms[whole].evenness.after_cut(axis)
   }
 
-  @forms.push(Form { shape, source, evenness })
+  @push(Form { shape, source, evenness })
+}
+
+fn Clay.push(edit self, take form: Form) -> FormId {
+  @forms.push(form)
   FormId.at(@forms, @forms.size - 1)
 }
 
@@ -153,8 +157,10 @@ pub fn Clay.ends(edit self, piece: FormId, axis: Axis, kept: F64) -> FormId {
   far = @portion(form, axis, 1.0 - share, 1.0)
   joined = @join([near, far], axis)
 
-  // Their size is known better than adding them up has left it.
-  @add(Shape { ..whole, size: axis.replaced(whole.size, removed) }, :resized(joined))
+  // Their size is known better than adding them up has left it. A join forgets that a mix is
+  // even, but two ends of an even piece have the same one.
+  shape = Shape { ..whole, size: axis.replaced(whole.size, removed) }
+  @push(Form { shape, source: :resized(joined), evenness: @forms[near].evenness })
 }
 
 // The directions in which flattened clay may spread.

@@ -178,6 +178,49 @@ test "a cane that's worked in any way that keeps its mix even is cut and tiled b
   }
 }
 
+test "a twisted roll that's trimmed by length is shared by length, and so is its scrap" (
+  roll: Roll,
+  kept: Amount,
+  parts: Amounts,
+) {
+  lengths = parts.map(part => Int(part))
+  cane = "{roll.recipe()}stretch it to {10 * (kept + lengths.sum())}\n"
+  trim = "trim it to {10 * kept} into scrap\n"
+  expect_shared_by_length(cane, trim, [kept, lengths.sum()])
+
+  // The scrap has the roll's mix in every cross-section, though it was joined end to end.
+  cut = cut_line(lengths, 10).replace("cut it", "cut scrap")
+  expect_shared_by_length("{cane}{trim}flip scrap\n", cut, lengths)
+}
+
+test "a trim gives the grams of a cut in two, to the odd gram" (
+  heights: (Amount, Amount),
+  kept: Amount,
+  removed: Amount,
+) {
+  size = "50 x {10 * (kept + removed)}"
+  cane = "slab a white {size} x {heights.0}\nslab b blue {size} x {heights.1}\nstack a b as it\n"
+  for start in [cane, "slab it red {size} x {heights.0}\n"] {
+    expect last_grams("{start}trim it to {10 * kept} into scrap")
+      == last_grams("{start}cut it into it scrap at {10 * kept}")
+  }
+}
+
+test "the scrap of a cane whose ends differ isn't taken to have an even mix" {
+  slabs = "slab a white 100 x 50 x 10\nslab b blue 100 x 50 x 10\nslab c red 100 x 50 x 10\n"
+  trim = "{slabs}join a b c as it by length\ntrim it to 90 into scrap\n"
+  expect last_grams(trim) == [[38, 95, 38], [57, 0, 57]]
+  expect last_grams("{trim}halve scrap into a b") == [[57, 0, 0], [0, 0, 57]]
+}
+
+test "nor is the scrap from the sides of a twisted cane" {
+  // The white goes from the bottom to the left, so it's in the left end more toward the back.
+  cane = "slab a white 80 x 125 x 40\nslab b blue 80 x 125 x 40\nstack a b as it\ntwist it 90\n"
+  trim = "{cane}halve it into it right by width\ntrim it to 20 by width into scrap\n"
+  [front, back] = last_grams("{trim}halve scrap into a b") else panic("there are two halves")
+  expect back[0] > front[0] + 20
+}
+
 test "a stack that's trimmed along its length before it's twisted is still cut exactly" {
   cane = twisted_roll(400, 2500, [2, 3, 6], 180)
     .replace("roll it", "cut it into it edge by {each("width", "height")} at 60%\nroll it")
@@ -231,4 +274,9 @@ test "so is any roll that's twisted by whole turns and split down its length" (
   cane = twisted_roll(roll.sheet_width(), 250, roll.layers(), 360 * roll.twist)
   way = if is_by_width { "width" } else { "height" }
   expect_estimated(cane, "halve it into a b by {way}", [1, 1])
+}
+
+test "so is any such roll that's trimmed" (roll: Roll, kept: Amount, removed: Amount) {
+  cane = "{roll.recipe()}{rejoining}stretch it to {20 * (kept + removed)}\n"
+  expect_estimated(cane, "trim it to {20 * kept} into scrap", [kept, removed])
 }
