@@ -23,6 +23,21 @@ pub spec fn Clay.keeps_forms_of(self, earlier: Clay) -> Bool {
     and every at in 0..earlier.forms.size { identical(@forms[at], earlier.forms[at]) }
 }
 
+// The form measures just this size along the axis. It was made from the earlier one, which may have
+// been knocked square, by pressing it or by cutting as much from one end as from the other. None of
+// those moves the point at the middle.
+pub spec fn Clay.is_trimmed(self, form: FormId, earlier: FormId, axis: Axis, size: F64) -> Bool {
+  if Int(form) >= @forms.size or not identical(axis.of(@size(form)), size) { return false }
+  before = match @forms[form].source {
+    :resized(whole) => whole
+    :cut_from(whole, along, span) if along == axis and identical(span.low, -span.high) => whole
+    else => return false
+  }
+
+  if before == earlier { return true }
+  Int(before) < @forms.size and @forms[before].source is :warped(log, :squared) and log == earlier
+}
+
 // A log is round, lies along the length, and has its diameter as its width and its height.
 pub type Outline = block | log
 

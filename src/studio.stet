@@ -73,6 +73,12 @@ pub fn Studio.perform(edit self, step: Step) -> Made {
     identical(result.pieces[0].weights, (old @bench).pieces[step.inputs[0]].weights)
   }
 
+  // A trimmed piece measures just the size that was asked for, and keeps its middle.
+  claim if succeeds and step.action is :trim(axis, size) {
+    before = (old @bench).pieces[step.inputs[0]].form
+    @clay.is_trimmed(@bench.pieces[step.outputs[0]].form, before, axis, size)
+  }
+
   claim if fails Mistake(mistake) { mistake.line == step.line }
 
   used = pick_up_all(edit @bench, step.inputs, step.line) catch e {
@@ -193,6 +199,10 @@ fn make(edit clay: Clay, step: Step, used: [Piece]) -> Made {
     }
   }
 
+  claim if succeeds and step.action is :trim(axis, size) {
+    result.pieces.size > 0 and clay.is_trimmed(result.pieces[0].form, used[0].form, axis, size)
+  }
+
   made = match step.action {
     :slab(color, size, grams) => one_piece(clay.slab(color, size), Weights.of(color, grams))
     :join(axis) => {
@@ -248,13 +258,17 @@ fn cut(edit clay: Clay, piece: FormId, axis: Axis, knives: [Position], line: Int
 
 // The piece and its scrap are weighed as the two parts of a cut.
 fn trim(edit clay: Clay, piece: Piece, axis: Axis, size: F64, step: Step) -> List<Piece> {
+  claim if succeeds {
+    result.size > 0 and clay.is_trimmed(result[0].form, piece.form, axis, size)
+  }
+
   form = clay.ready_to_cut(piece.form, axis)
   if not trims.needs_knife(step, axis, size, axis.of(clay.size(form))) {
     return [Piece { form: clay.stretch(form, size, axis), weights: piece.weights }]
   }
 
-  middle = clay.middle(form, axis, size)
   scrap = clay.ends(form, axis, size)
+  middle = clay.middle(form, axis, size)
   scales.weigh_parts(clay, piece.weights, [middle, scrap], clay.has_same_mix(form, axis))
 }
 

@@ -1,6 +1,6 @@
 // Decides whether a trim takes clay off its piece, only presses it to size, or is a mistake.
 import ./space { Axis, millimeters_text, millimeters_text_rounded_down }
-import ./steps { Mistake, Step, slack }
+import ./steps { Mistake, Step, is_workable, slack }
 
 type Fit = short | close | long
 
@@ -13,6 +13,15 @@ fn fit_of(extent: F64, size: F64) -> Fit {
 // The piece measures `extent` along the axis. The step has to name a scrap just when clay comes
 // off.
 pub fn needs_knife(step: Step, axis: Axis, size: F64, extent: F64) -> Bool {
+  claim if succeeds { result == (step.outputs.size > 1) }
+
+  // These leave a margin for rounding on each side of 1%.
+  claim if is_workable(size) and 0.0 <= extent <= 1e6 {
+    (if extent < 0.98999 * size { fails })
+      and (if 0.990001 * size <= extent <= 1.009999 * size { succeeds == (step.outputs.size <= 1) })
+      and (if extent > 1.01001 * size { succeeds == (step.outputs.size > 1) })
+  }
+
   name = step.inputs[0]
   message = match (fit_of(extent, size), step.outputs.get(1)) {
     (:long, some(_)) => return true
