@@ -48,3 +48,10 @@ expect_text out '40000 long, 7600000000 g white + 577600000000 g blue'
 expect_exit 0 "$PROGRAM" in
 white=$(sed -n 's/^  left: .* \([0-9]*\) g white.*/\1/p' out | tail -n 1)
 [ "$white" -ge 6517000000 ] && [ "$white" -le 6783000000 ] || { cat out; exit 1; }
+
+# It's trimmed exactly by length, and then down to a micron of its width.
+{ cat roll; echo 'trim it to 10000 into ends'; echo 'trim it to 0.001 by width into sides'; } > in
+expect_exit 0 "$PROGRAM" in
+expect_text out '10000 long, 1900000000 g white + 144400000000 g blue'
+expect_text out '60000 long, 11400000000 g white + 866400000000 g blue'
+expect_text out 'it: block 0.001 x 10000 x 87749.6 mm'
