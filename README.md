@@ -46,6 +46,7 @@ front, along the width from the right, and along the height from above.
 | `join A B … as NAME [by AXIS]` | Does the same in a row, by width unless you say |
 | `halve NAME into A B [by AXIS]` | Halves the length, or that axis |
 | `cut NAME into A B … [by AXIS] [at PLACE …]` | Cuts it into equal parts, or at those places |
+| `trim NAME to SIZE [by AXIS] [into SCRAP]` | Takes the same amount off both ends of the length, or that axis, and leaves the middle |
 | `tile NAME COLUMNS x ROWS [thick MM] [LAYOUT] into SHEET [REST]` | Slices it and lays the slices out as a sheet. Without `thick`, it's all divided equally |
 | `tile NAME covering WIDTH x LENGTH thick MM [LAYOUT] into SHEET [REST]` | Does the same with the fewest columns and rows that reach that size, and doesn't trim the sheet |
 | `flatten NAME to HEIGHT [keeping width or length]` | Spreads it both ways, or just one |
@@ -59,6 +60,16 @@ front, along the width from the right, and along the height from above.
 
 Stacking, joining, cutting and tiling use up their pieces. A log is knocked square before a step that
 needs flat sides.
+
+### Trimming
+
+The piece keeps its name, and its two ends are joined along the axis, in their order, as SCRAP. Name
+a SCRAP just when clay comes off. The grams are shared between the two as in any cut. A log stays
+round if it's trimmed by length, and otherwise it's knocked square before it's measured.
+
+A piece that's within 1% of SIZE, over or under, needs no knife. It comes out at SIZE with its
+pattern and its grams, and its other two sides give a little, so that it holds the same clay. A piece
+that's any shorter is a mistake.
 
 ### Tiling
 
@@ -78,10 +89,11 @@ knocked square, and its rest stays round. The step's picture shows the sheet fro
 A cut is exact when the piece has the same mix of colors all along the axis that it's cut by. Each
 color then goes by the parts' sizes: a part is less than a gram from its share, and gets just its
 share if that's a whole number. That covers:
-- Cutting by length, or tiling, a cane of slabs that were stacked or joined side by side. It may have
-  been rolled, twisted, stretched, flattened, squared, rounded, flipped, turned about its length or
-  end for end, cut shorter, or stacked or joined beside other such canes. Until it's twisted, it may
-  also have been cut by width or height.
+- Cutting or trimming by length, or tiling, a cane of slabs that were stacked or joined side by side.
+  It may have been rolled, twisted, stretched, flattened, squared, rounded, flipped, turned about its
+  length or end for end, cut or trimmed shorter, or stacked or joined beside other such canes. Until
+  it's twisted, it may also have been cut or trimmed by width or height. The scrap of those trims is
+  such a cane too, and a trim that needs no knife changes none of this.
 - The same cut after the cane has been turned to lie along the width or the height.
 - Cutting a slab by any axis, or a plain stack or row of slabs so that every part has all of them.
 
@@ -118,6 +130,12 @@ Proved, for every recipe that's accepted:
   slice too can only be of a piece on the bench.
 - A piece that a step doesn't use keeps its grams, its size and the record of how it was made, from
   which its pattern is traced. A piece that's worked by itself keeps its grams.
+- A trimmed piece measures just SIZE along its axis. It's made from the piece that it was, perhaps
+  knocked square, by pressing it or by cutting as much from one end as from the other. That those
+  leave the same clay at its middle, when it's traced, is only tested.
+- Given what a piece measures, a trim is refused if that's over 1% short of SIZE. It needs a scrap if
+  that's over 1% too long, and has to have none in between. The last thousandth of a percent on
+  either side of those bounds is only tested, and so is measuring the piece.
 - There's one outcome for each step, in the recipe's order. The warning names the first at which one
   of a piece's 4,096 samples measures too thin, and there's a warning whenever one does. The layer
   that it names is at a sample of one of that step's pieces. Its thickness is what was measured
@@ -136,6 +154,9 @@ Only tested:
 - Tiling: that a sheet has each slice once and unreflected, that it matches a recipe which cuts,
   turns and joins by hand, that it and its rest have the volumes and grams of a cut, and the counts
   for `covering`.
+- Trimming: that the piece and its scrap match a recipe which cuts in three and joins by hand, that
+  they have the grams and the picture of a cut in two, and that a piece which needs no knife keeps
+  its volume and its pattern.
 - A slice's pixels. The model's speck is followed to its pixel in five recipes, and random slices of
   a block of eight colors are compared, pixel by pixel, with a second model. So are the faces of
   parts that were cut along a seam, and slices along one, with their slabs' colors.
