@@ -115,38 +115,49 @@ cut of either kind gains or loses a gram.
 
 ## What's proved and what's tested
 
-Proved, for every recipe that's accepted:
-- No step but a new slab changes how many grams of each color are on the bench, so what's left at
-  the end weighs just what the slabs did, and a sheet and its rest hold every gram of their cane.
-  Weighing a slab is only tested.
-- Given how much of a color lies in each part of a cut, every part is weighed at less than a gram
-  from its share, and at just its share if that's a whole number, so a part with none gets none.
-  Finding those amounts, which includes knowing that a cut is exact, is only tested. So are who gets
-  the odd grams, and passing the weights on to the report.
-- When a piece of one color is cut in two, each part is weighed at its share to the nearest gram, or
-  at either gram within a billionth of a gram of a tie. Measuring the two parts, to 15 digits, and
-  passing those weights on to the report are only tested.
+The proofs are about how a step, its weights and the warning are worked out. Reading the recipe and
+`--thin`, and passing each step's pieces on to the warning, the report and the pictures, are only
+tested.
+
+Proved about grams:
+- Only a new slab changes how many grams of each color are on the bench. So what's left at the end
+  weighs just what the slabs did, and no cut, trim or tiling loses a gram. Weighing a slab is only
+  tested.
+- Given how much of a color lies in each part of a cut, every part is less than a gram from its
+  share. It gets just its share if that's a whole number, so a part with none gets none. Finding those
+  amounts, knowing that a cut is exact and choosing who gets the odd grams are only tested.
+- When a piece of one color is cut in two, each part gets its share to the nearest gram, or either
+  gram in a tie. Measuring the two parts is only tested.
+
+Proved about pieces:
 - A step uses only pieces that are on the bench, each of them once, and they're gone afterward. A
   slice too can only be of a piece on the bench.
-- A piece that a step doesn't use keeps its grams, its size and the record of how it was made, from
-  which its pattern is traced. A piece that's worked by itself keeps its grams.
-- A trimmed piece measures just SIZE along its axis. It's made from the piece that it was, perhaps
-  knocked square, by pressing it or by cutting as much from one end as from the other. That those
-  leave the same clay at its middle, when it's traced, is only tested.
-- Given what a piece measures, a trim is refused if that's over 1% short of SIZE. It needs a scrap if
-  that's over 1% too long, and has to have none in between. The last thousandth of a percent on
-  either side of those bounds is only tested, and so is measuring the piece.
-- There's one outcome for each step, in the recipe's order. The warning names the first at which one
-  of a piece's 4,096 samples measures too thin, and there's a warning whenever one does. The layer
-  that it names is at a sample of one of that step's pieces. Its thickness is what was measured
-  there, or a side of that piece, and is less than the limit.
-- A piece with a side that's thinner than the limit, by more than rounding, always brings the warning
-  at its step or earlier. Measuring the layers inside a piece is only tested, and so are taking the
-  limit from `--thin` and putting the warning into words.
+- A piece that a step doesn't use keeps its grams, its size and the record from which its pattern is
+  traced. A piece that's worked by itself keeps its grams.
 
-Proved, for a recipe with a mistake: no picture is saved and no report is printed. A step or a slice
-that can't be carried out is blamed on its own line. Counting the lines, and noticing a line that's
-malformed or a size or place that's out of range, are only tested.
+Proved about trimming:
+- A trimmed piece measures just SIZE along its axis.
+- It's the same piece, perhaps knocked square, and either pressed or cut equally at both ends. Which
+  of those happens, how much of the pattern is cut away, and that the same clay is traced at its
+  middle are only tested. So are its other two sides, and the scrap's size and pattern.
+- The check of a trim refuses a piece that's over 1% short of SIZE, asks for a scrap if it's over 1%
+  too long, and refuses a scrap in between. That every trim goes by this check, with the piece's true
+  size, is only tested. So are sizes within 0.001% of those two bounds.
+
+Proved about the warning:
+- No step is skipped. The warning names the first step at which one of a piece's 4,096 samples
+  measures too thin, and there's a warning whenever one does. A layer that lies between the samples
+  is missed, and measuring a layer is only tested.
+- The thickness that it gives is below the limit. It's what was measured at a sample of one of that
+  step's pieces, or a side of that piece. The color that it names is only tested.
+- A piece with a side that's thinner than the limit, by more than rounding, always brings the warning
+  at its step or earlier.
+
+Proved about mistakes:
+- Once a mistake is found in the recipe, no picture is saved and no report is printed. Noticing a
+  malformed line, or a size or place that's out of range, is only tested.
+- A step or a slice that can't be carried out is blamed on its own line. Counting the lines is only
+  tested.
 
 Only tested:
 - Sizes and tracing, against a separate model that carries a speck forward through random recipes
