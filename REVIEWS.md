@@ -1,5 +1,75 @@
 # Reviews
 
+## 2027-01-08, a second look, at curved clay, pictures and files (c668481)
+
+One bug, a missed warning. Nothing was found that loses clay, draws the wrong pattern or crashes.
+
+### What was tried
+- 500 random recipes with rolls, twists and tiling, at five values of `--thin`. A larger limit never
+  warned later. In about 650 such recipes, I searched the slices for thin clay that had no warning.
+- Nine ways of kneading, 12, 35 and 60 times over, with each color's area in slices against its grams.
+- Skins that a knife leaves on twisted clay, which are then flattened, rounded, rolled or stretched.
+- Three examples' SVGs in a browser, names such as `<a&b>`, emoji and Persian in captions, `--size`
+  of 1 and 4096, slices that lean 90 degrees at a piece's faces, and odd numbers and shades.
+- Recipes in Latin-1, UTF-16 and with other line endings, a link in place of a picture, and four runs
+  into one folder at once.
+
+### Bugs
+The recipes below begin with `color w white`, `color b navy` and `color r red`.
+
+**1. A twisted cane's trimmed wrapper gets no warning if it becomes too thin while it's round.**
+
+    slab c w 40 x 100 x 40
+    slab l b 5 x 100 x 40
+    slab m b 5 x 100 x 40
+    join l c m as a
+    slab u b 50 x 100 x 5
+    slab v b 50 x 100 x 5
+    stack u a v as a
+    twist a 90
+    trim a to 40.5 by width into s
+    trim a to 40.5 by height into t
+    round a
+    stretch a to 400
+
+The trims leave 0.25 mm of navy all around the white core. After the stretch, that's an even skin of
+0.14 mm over the whole log, and the program's own slices show it so at 10%, 50% and 90%. It's 1/40 of
+the piece, so about 100 samples lie in it. NOTES.md says that "a skin that's evenly thin, over a patch
+eight times as wide as it's thick, counts however it was made". So the warning should name step 12,
+with b down to 0.14 mm. The program gives no warning.
+
+- Without the `twist` line, the log has the same pattern, and the stretch is warned of at 0.14 mm.
+- Stretched to 10000, the skin is 0.028 mm, and there's still no warning.
+- With `square a` added at the end, the warning names that step, 13, which is one too late.
+- A rolled skin is missed too. Put these lines after the twist instead. There's no warning, though
+  without the twist the last step is warned of at 0.13 mm.
+
+      cut a into z a s by height at 30 45.5
+      trim a to 20 by width into t
+      flatten a to 8 keeping length
+      roll a
+      stretch a to 400
+
+### For the owner to decide
+1. **Every thread in a tiled sheet can go without a warning.** NOTES.md names this gap. Below, 76
+   threads are 1/400 of the piece and end 0.15 mm thick, and there's no warning. They were missed in 7
+   of the 400 sheets from 1 x 1 to 20 x 20, each stretched 16-fold. All 7 had 19 rows.
+
+       slab a w 5.7 x 400 x 0.6
+       slab b b 0.6 x 400 x 0.6
+       slab c w 5.7 x 400 x 0.6
+       join a b c as m
+       slab u w 12 x 400 x 5.7
+       slab v w 12 x 400 x 5.7
+       stack u m v as d
+       tile d 4 x 19 into d
+       turn d 90 about width
+       stretch d to 84.2
+
+2. **A recipe whose lines end in a bare carriage return is read as one line.** If it begins with a
+   comment, as the examples do, the program reports an empty bench and exits with 0. Such files are
+   rare, and Windows line endings work.
+
 ## 2027-01-08, after `trim` was added (9dd35ed)
 
 One small bug, and nothing found that loses clay, draws the wrong pattern or crashes.
