@@ -113,6 +113,59 @@ test "a piece that's over by more than 1% is cut, and one that's the size is lef
     """
 }
 
+test "a plate that's within 1% of its mold both ways fits it after a trim by each" {
+  steps = """
+    slab a white 201 x 201 x 6
+    trim a to 200 by width
+    trim a to 200
+    slab b blue 198.1 x 198.1 x 6
+    trim b to 200 by width
+    trim b to 200
+    slab c white 202 x 250 x 40
+    trim c to 200 into ends
+    trim c to 200 by width
+    """
+
+  expect report_from_trimming(steps) == """
+    Step 2: trim a to 200 by width
+      a: block 200 x 201 x 6 mm, 461 g white
+    Step 3: trim a to 200
+      a: block 200 x 200 x 6.1 mm, 461 g white
+    Step 4: slab b blue 198.1 x 198.1 x 6
+      b: block 198.1 x 198.1 x 6 mm, 447 g blue
+    Step 5: trim b to 200 by width
+      b: block 200 x 198.1 x 5.9 mm, 447 g blue
+    Step 6: trim b to 200
+      b: block 200 x 200 x 5.9 mm, 447 g blue
+    Step 7: slab c white 202 x 250 x 40
+      c: block 202 x 250 x 40 mm, 3838 g white
+    Step 8: trim c to 200 into ends
+      c: block 202 x 200 x 40 mm, 3070 g white
+      ends: block 202 x 50 x 40 mm, 768 g white
+    Step 9: trim c to 200 by width
+      c: block 200 x 200 x 40.4 mm, 3070 g white
+    """
+}
+
+test "two sides give by height or in a log by length, but one in a log that's knocked square" {
+  expect last_notes("slab a white 200 x 100 x 40.4\ntrim a to 40 by height")
+    == "a: block 201 x 100.5 x 40 mm, 1535 g white"
+  expect last_notes("slab b blue 100 x 202 x 100\nround b\ntrim b to 200")
+    == "b: log 113.4 mm across and 200 long, 3838 g blue"
+  expect last_notes("slab c white 40.4 x 100 x 40.4\nround c\ntrim c to 40 by width")
+    == "c: block 40 x 100 x 40.8 mm, 310 g white"
+}
+
+test "a square cane whose height has given has to be squared again before it's woven" {
+  cane = "slab a white 40 x 101 x 40\ntrim a to 100\n"
+  weave = "tile a 2 x 2 woven into a"
+  expect last_notes(cane + weave).starts_with("woven slices have to be square")
+  expect last_notes("{cane}square a\n{weave}").starts_with("2 x 2 slices")
+
+  // Nothing gives in a cane that's already the size.
+  expect last_notes(cane.replace("101", "100") + weave).starts_with("2 x 2 slices")
+}
+
 // Trims a white slab that's 200 wide, 100 long and 10 high, with another piece beside it.
 fn trimmed(words: Str) -> Text {
   last_notes("slab other red 1 x 1 x 1\nslab a white 200 x 100 x 10\ntrim {words}")
