@@ -38,6 +38,15 @@ pub spec fn Clay.is_trimmed(self, form: FormId, earlier: FormId, axis: Axis, siz
   Int(before) < @forms.size and @forms[before].source is :warped(log, :squared) and log == earlier
 }
 
+// A trim by width leaves the length as it was, and a block's trim by length leaves the width.
+pub spec fn Shape.keeps_other_side_of(self, earlier: Shape, trimmed_by: Axis) -> Bool {
+  match trimmed_by {
+    :width => identical(@size.z, earlier.size.z)
+    :length => earlier.outline == :log or identical(@size.x, earlier.size.x)
+    :height => true
+  }
+}
+
 // A log is round, lies along the length, and has its diameter as its width and its height.
 pub type Outline = block | log
 

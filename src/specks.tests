@@ -225,7 +225,12 @@ fn Model.trim(edit self, way: Way, size: F64, scrap: Str) -> Text {
   }
 
   var pressed = copy @size
-  for edit side in pressed { side *= (@size[i] / size).sqrt() }
+  if way == :height or @is_log {
+    for edit side in pressed { side *= (@size[i] / size).sqrt() }
+  } else {
+    pressed[Int(Way.height)] *= @size[i] / size
+  }
+
   pressed[i] = size
   @press(pressed)
   line

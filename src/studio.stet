@@ -79,6 +79,12 @@ pub fn Studio.perform(edit self, step: Step) -> Made {
     @clay.is_trimmed(@bench.pieces[step.outputs[0]].form, before, axis, size)
   }
 
+  // Trimming a plate one way never undoes a trim the other way.
+  claim if succeeds and step.action is :trim(axis, _) {
+    before = (old @clay).shape((old @bench).pieces[step.inputs[0]].form)
+    @clay.shape(@bench.pieces[step.outputs[0]].form).keeps_other_side_of(before, axis)
+  }
+
   claim if fails Mistake(mistake) { mistake.line == step.line }
 
   used = pick_up_all(edit @bench, step.inputs, step.line) catch e {
@@ -203,6 +209,10 @@ fn make(edit clay: Clay, step: Step, used: [Piece]) -> Made {
     result.pieces.size > 0 and clay.is_trimmed(result.pieces[0].form, used[0].form, axis, size)
   }
 
+  claim if succeeds and step.action is :trim(axis, _) {
+    clay.shape(result.pieces[0].form).keeps_other_side_of((old clay).shape(used[0].form), axis)
+  }
+
   made = match step.action {
     :slab(color, size, grams) => one_piece(clay.slab(color, size), Weights.of(color, grams))
     :join(axis) => {
@@ -260,6 +270,10 @@ fn cut(edit clay: Clay, piece: FormId, axis: Axis, knives: [Position], line: Int
 fn trim(edit clay: Clay, piece: Piece, axis: Axis, size: F64, step: Step) -> List<Piece> {
   claim if succeeds {
     result.size > 0 and clay.is_trimmed(result[0].form, piece.form, axis, size)
+  }
+
+  claim if succeeds {
+    clay.shape(result[0].form).keeps_other_side_of((old clay).shape(piece.form), axis)
   }
 
   form = clay.ready_to_cut(piece.form, axis)
