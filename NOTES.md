@@ -1,7 +1,7 @@
 # Notes
 
 ## Open questions about the spec
-- A piece within 1% of a trim's size "simply comes out at SIZE", and the ticket doesn't say what its other sides do. Leaving them alone would make or lose clay, against rule 4. So both give by the same factor, as in `stretch`: 202 x 100 x 40, trimmed to 200 by width, becomes 200 x 100.5 x 40.2. Should one of them stay as it was instead?
+None.
 
 ## Rules that must always hold
 1. Cutting, trimming, tiling and joining never gain or lose a gram of any color.
@@ -16,6 +16,7 @@
 10. When a cane of slabs that has the same mix in every cross-section is cut or trimmed by length or tiled, each part is less than a gram from its share of each color, and gets exactly its share where that's a whole number. README.md lists the steps that keep a cane so.
 11. After a trim, the piece measures just SIZE along that axis.
 12. What was at the middle of a piece is still at its middle after a trim.
+13. Trimming a block by width never changes its length, nor trimming it by length its width.
 
 ## Other rules
 - Slabs count as steps, and colors and slices don't. There's one warning at most. If layers tie for the thinnest, it may name any of them.

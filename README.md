@@ -68,8 +68,12 @@ a SCRAP just when clay comes off. The grams are shared between the two as in any
 round if it's trimmed by length, and otherwise it's knocked square before it's measured.
 
 A piece that's within 1% of SIZE, over or under, needs no knife. It comes out at SIZE with its
-pattern and its grams, and its other two sides give a little, so that it holds the same clay. A piece
-that's any shorter is a mistake.
+pattern and its grams, and gives a little elsewhere, so that it holds the same clay. A piece that's
+any shorter is a mistake.
+- In a block that's trimmed by width or length, only the height gives, so a plate can be trimmed to
+  its mold both ways. That includes a log that's just been knocked square, and a square cane, which
+  then needs `square` again before `woven`.
+- By height, or in a log by length, both other sides give evenly.
 
 ### Tiling
 
@@ -137,9 +141,10 @@ Proved about pieces:
 
 Proved about trimming:
 - A trimmed piece measures just SIZE along its axis.
+- A trim by width leaves the length as it was, and a block's trim by length leaves the width.
 - It's the same piece, perhaps knocked square, and either pressed or cut equally at both ends. Which
   of those happens, how much of the pattern is cut away, and that the same clay is traced at its
-  middle are only tested. So are its other two sides, and the scrap's size and pattern.
+  middle are only tested. So are the sides that give, and the scrap's size and pattern.
 - The check of a trim refuses a piece that's over 1% short of SIZE, asks for a scrap if it's over 1%
   too long, and refuses a scrap in between. That every trim goes by this check, with the piece's true
   size, is only tested. So are sizes within 0.001% of those two bounds.

@@ -211,6 +211,18 @@ pub fn Clay.stretch(edit self, piece: FormId, extent: F64, axis: Axis = :length)
   @add(Shape { ..shape, size: axis.replaced(shape.size.scale(shrink), extent) }, :resized(form))
 }
 
+// Brings the piece to this extent without a knife. Where its height alone can give, it does, so
+// that a plate which already fits its mold one way still fits.
+pub fn Clay.press_to_size(edit self, piece: FormId, axis: Axis, extent: F64) -> FormId {
+  form = @ready_to_cut(piece, axis)
+  shape = @shape(form)
+  if axis == :height or shape.outline == :log { return @stretch(form, extent, axis) }
+
+  height = shape.size.y * (axis.of(shape.size) / extent)
+  size = axis.replaced(vec3(shape.size.x, height, shape.size.z), extent)
+  @add(Shape { ..shape, size }, :resized(form))
+}
+
 // Gives joined slices their sheet's size, which is known better than adding them up has left it.
 pub fn Clay.finish_sheet(edit self, joined: FormId, size: Vector) -> FormId {
   @add(Shape { outline: :block, size }, :resized(joined))

@@ -278,7 +278,7 @@ fn trim(edit clay: Clay, piece: Piece, axis: Axis, size: F64, step: Step) -> Lis
 
   form = clay.ready_to_cut(piece.form, axis)
   if not trims.needs_knife(step, axis, size, axis.of(clay.size(form))) {
-    return [Piece { form: clay.stretch(form, size, axis), weights: piece.weights }]
+    return [Piece { form: clay.press_to_size(form, axis, size), weights: piece.weights }]
   }
 
   scrap = clay.ends(form, axis, size)

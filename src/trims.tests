@@ -178,8 +178,8 @@ test trimmed {
   "b to 80 into ends"   => "there's no piece named b"
   "a to 150 into ends"  => "the length of a is only 100 mm, which is more than 1% short of 150"
   "a to 101.1"          => "the length of a is only 100 mm, which is more than 1% short of 101.1"
-  "a to 101"            => "a: block 199 x 101 x 10 mm, 380 g white"
-  "a to 199 by width"   => "a: block 199 x 100.3 x 10 mm, 380 g white"
+  "a to 101"            => "a: block 200 x 101 x 9.9 mm, 380 g white"
+  "a to 199 by width"   => "a: block 199 x 100 x 10.1 mm, 380 g white"
   "a to 9.91 by height" => "a: block 200.9 x 100.5 x 9.9 mm, 380 g white"
   "a to 99"             => `1 mm comes off a, so name the scrap after "into"`
   "a to 101 into ends"  => "a is already within 1% of 101 mm, so no clay comes off to become ends"
@@ -228,7 +228,9 @@ test "a piece that's just 1% over or under needs no knife, but a hair more is to
 }
 
 test "a piece can't give past the size limits" {
-  expect last_notes("slab a red 100000 x 101 x 9\ntrim a to 100")
+  expect last_notes("slab a red 9 x 101 x 100000\ntrim a to 100")
+    == "the piece's height would no longer be from 0.001 to 100000 mm"
+  expect last_notes("slab a red 100000 x 9 x 101\ntrim a to 100 by height")
     == "the piece's width would no longer be from 0.001 to 100000 mm"
 }
 
