@@ -295,6 +295,40 @@ test "trimming a twisted cane's wrapper down to a skin is warned of" {
   expect warning_for(steps, 0.2) == "9 blue 0.10"
 }
 
+// A white core of 40 x 100 x 40 in 5 mm of blue. This takes eight steps.
+const twisted_cane = """
+  slab c white 40 x 100 x 40
+  slab l blue 5 x 100 x 40
+  slab m blue 5 x 100 x 40
+  join l c m as a
+  slab u blue 50 x 100 x 5
+  slab v blue 50 x 100 x 5
+  stack u a v as a
+  twist a 90
+
+  """
+
+test "a twisted cane's skin is warned of when it becomes too thin while it's round" {
+  log = "{twisted_cane}trim a to 40.5 by width into s\ntrim a to 40.5 by height into t\nround a\n"
+  expect warning_for("{log}stretch a to 150", 0.2) == "none"
+  expect warning_for("{log}stretch a to 400", 0.2) == "12 blue 0.14"
+  expect warning_for("{log}stretch a to 400\nsquare a", 0.2) == "12 blue 0.14"
+  expect warning_for("{log}stretch a to 10000", 0.2) == "12 blue 0.03"
+}
+
+test "so is one that's rolled up, but not for its feathered ends" {
+  roll = """
+    cut a into z a s by height at 30 45.5
+    trim a to 20 by width into t
+    flatten a to 8 keeping length
+    roll a
+
+    """
+
+  expect warning_for(twisted_cane + roll, 0.2) == "none"
+  expect warning_for("{twisted_cane}{roll}stretch a to 400", 0.2) == "13 blue 0.13"
+}
+
 // Ways to bend a framed cane that leave its wrapper even.
 table Bend  | lines: Str {
   twisted   | "twist it 250\n"
