@@ -367,6 +367,63 @@ test "an even skin measures just what the knife left, however its cane was bent"
   expect_thinnest("{cane}stretch it to 100\n{trim}\n{finish.lines}", 0.9999 * skin, 1.0001 * skin)
 }
 
+// Things to do with a trimmed cane that curve its skin, or thin it.
+table Working | lines: Str {
+  rounded     | "round it\n"
+  rolled      | "flatten it to 12 keeping length\nroll it\n"
+  twisted     | "twist it 130\n"
+  drawn_out   | "stretch it to 400\n"
+  turned      | "turn it 90\n"
+  crosswise   | "turn it 90 about height\n"
+  tiled       | "tile it 2 x 1 mirrored into it\nturn it 90 about width\n"
+}
+
+type Workings = List<Working> where it.size <= 3
+
+// A frame looks the same after a twist, so the cane that was never bent says what's right.
+test "a skin measures the same whether or not its cane was twisted, whatever is done with it next" (
+  bends: Bends,
+  tenths: Height,
+  workings: Workings,
+) {
+  cane = "slab it white 30 x 100 x 30\n{frame}"
+  bending = "twist it 90\n{bends.map(bend => bend.lines).join("")}stretch it to 100\n"
+  trim = "cut it into it scrap by height at {35.0 + F64(tenths) / 10.0}\n"
+  rest = "{trim}{workings.map(working => working.lines).join("")}round it"
+  match (thinnest_at_end(cane + rest, 1.0), thinnest_at_end(cane + bending + rest, 1.0)) {
+    (some(plain), some(twisted)) => expect twisted.is_near(plain, 0.03 * plain)
+    (plain, twisted) => expect twisted == plain
+  }
+}
+
+test "a skin is found in the round whichever way it faced when its cane was twisted" {
+  rod = "slab a white 30 x 20 x 30\nslab b blue 30 x 10 x 30\njoin a b as it by length\n"
+  cane = each(
+    "{rod}roll it\nturn it 90 about width\ntwist it 100\ntwist it -100\nflip it",
+    "slab a white 30 x 30 x 20\nslab b blue 30 x 30 x 10\nstack a b as it\ntwist it 70\ntwist it -70",
+  )
+
+  // The skin is the top 0.1 mm of 20.1, so it becomes that share of the log's diameter.
+  ring = 0.1 / 20.1 * (30.0 * 20.1 * 4.0 / pi).sqrt()
+  steps = "{cane}\ncut it into it scrap by height at 20.1\nround it"
+  expect_thinnest(steps, 0.99 * ring, 1.01 * ring)
+}
+
+test "a knife that grazes a rolled or twisted layer leaves no skin, in a block or a log" (
+  place: Height,
+  is_log: Bool,
+) {
+  bend = each("twist it 200", "flatten it to 12 keeping length\nroll it\ntwist it 200")
+  cut =
+    "cut it into it scrap by height at {55 + 4 * place}%\n{if is_log { "round it" } else { "" }}"
+  expect warning_for("{halves}{bend}\n{cut}", 0.5) == "none"
+}
+
+test "nor does one that's parallel to a seam only at the corner of a bold band" {
+  cane = "slab a white 40 x 100 x 5\nslab b blue 40 x 100 x 9\nstack a b as it\ntwist it 3600\n"
+  expect warning_for("{cane}cut it into a b by height at 59%", 1.0) == "none"
+}
+
 test "a slice that just catches a seam leaves a thin layer in the sheet, on whichever face" {
   rod = "slab a white 30 x 10.3 x 30\nslab b blue 30 x 29.7 x 30\njoin a b as it by length\n"
   line = "tile it 2 x 2 {each("", "mirrored", "woven", "staggered")} into it"
