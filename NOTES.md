@@ -17,6 +17,7 @@ None.
 11. After a trim, the piece measures just SIZE along that axis.
 12. What was at the middle of a piece is still at its middle after a trim.
 13. Trimming a block by width never changes its length, nor trimming it by length its width.
+14. A sampled skin that's evenly thin is warned of at the step that thins it, whether or not the clay was twisted first.
 
 ## Other rules
 - Slabs count as steps, and colors and slices don't. There's one warning at most. If layers tie for the thinnest, it may name any of them.

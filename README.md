@@ -178,7 +178,8 @@ Only tested:
   parts that were cut along a seam, and slices along one, with their slabs' colors.
 - Measuring a layer, against the known thicknesses of stacks, twists, rings, rolls, threads and
   trimmed skins. In random recipes, plain clay must never measure thinner than its piece, and fine
-  stripes must be found. NOTES.md says what counts as a layer, and how exact the measure is.
+  stripes must be found. A twisted cane's skin must measure what an untwisted one's does, however it's
+  then rounded, rolled or stretched. NOTES.md says what counts as a layer, and how exact the measure is.
 - The grams in each part of an exact cut, against its share by length, in random stacks of any weight
   and in random twisted rolls that are worked further, then cut and tiled.
 - The grams in each part of an estimated cut, against known amounts in stacks, sheets and random

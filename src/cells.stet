@@ -10,10 +10,33 @@ pub data Sheet {
   thickness: F64,
   normal: Vector,
   depth: F64,
-  taper: F64,  // how many times thinner than `thickness` it is here, at the end of a roll
+  taper: F64,            // how many times thinner than `thickness` it is here, at the end of a roll
+  exact_normal: Vector,  // `normal` takes a roll's spiral for a circle, and this doesn't
 }
 
 pub fn Sheet.distance_to_face(self) -> F64 { min(@depth, @thickness - @depth) }
+
+// The clay between one face of each sheet, if they're parallel and neither lies within the other.
+fn Sheet.overlap(self, other: Sheet) -> Sheet? {
+  // This allows only for rounding. Any looser, and the crest of a curve could pass for flat.
+  if not @exact_normal.cross(other.exact_normal).length_squared() < 1e-12 { return none }
+
+  is_same_way = @normal.dot(other.normal) > 0.0
+  other_depth = if is_same_way { other.depth } else { other.thickness - other.depth }
+  depth = min(@depth, other_depth)
+  thickness = depth + min(@thickness - @depth, other.thickness - other_depth)
+  if thickness >= 0.999 * min(@thickness, other.thickness) { return none }
+  Sheet { ..self, thickness, depth }
+}
+
+pub fn thinnest_overlap(sheets: [Sheet]) -> Sheet? {
+  var overlaps = List<Sheet>()
+  for at, sheet in sheets {
+    overlaps.append(sheets[..at].filter_map(other => sheet.overlap(other)))
+  }
+
+  overlaps.min_by(overlap => overlap.thickness)
+}
 
 // The corners are in the coordinates of some earlier piece. There's a gradient for each of those
 // coordinates, which says how it changes with each millimeter moved in the finished piece. In a
@@ -23,6 +46,7 @@ pub type Cell {
   high: Vector,
   gradients: [Vector; 3],
   tapered_gradients: [Vector; 3],  // the same, with the taper of every roll left in
+  exact_gradients: [Vector; 3],    // the same, with the slant of its spiral too
 }
 
 const lowest: Vector = vec3(-1.0, -1.0, -1.0)
@@ -34,7 +58,13 @@ pub fn Cell.whole_piece(size: Vector) -> Cell {
     gradients[Int(axis)] = axis.direction().scale(2.0 / axis.of(size))
   }
 
-  Cell { low: lowest, high: highest, gradients, tapered_gradients: gradients }
+  Cell {
+    low: lowest,
+    high: highest,
+    gradients,
+    tapered_gradients: gradients,
+    exact_gradients: gradients,
+  }
 }
 
 // Goes back through a join or a cut, which `earlier` undoes for one axis. What falls outside the
@@ -45,6 +75,7 @@ pub fn Cell.remap(edit self, axis: Axis, earlier: fn(F64) -> F64) {
   rate = earlier(1.0) - earlier(0.0)
   @gradients[Int(axis)] = @gradients[Int(axis)].scale(rate)
   @tapered_gradients[Int(axis)] = @tapered_gradients[Int(axis)].scale(rate)
+  @exact_gradients[Int(axis)] = @exact_gradients[Int(axis)].scale(rate)
 }
 
 // Goes back through a warp at `point`. A cell has sheets only in a block, so this returns them as
@@ -65,9 +96,11 @@ pub fn Cell.undo(edit self, warp: Warp, point: Vector) -> List<Sheet> {
     }
   }
 
-  rates = [warp.rates(point, :width), warp.rates(point, :height), warp.rates(point, :length)]
+  exact_rates = warp.rates(point)
+  rates = warp.rates_of_bending(point) else exact_rates
   @gradients = chained(@gradients, rates, vec3(1.0, 1.0, 1.0))
   @tapered_gradients = chained(@tapered_gradients, rates, warp.taper(point))
+  @exact_gradients = chained(@exact_gradients, exact_rates, vec3(1.0, 1.0, 1.0))
   finished
 }
 
@@ -97,6 +130,7 @@ pub fn Cell.sheets(self, point: Vector) -> List<Sheet> {
       normal,
       depth: axis.of(point - @low) / rate,
       taper: max(@tapered_gradients[Int(axis)].dot(normal) / rate, 1.0),
+      exact_normal: @exact_gradients[Int(axis)].normalize() else normal,
     }
   })
 }

@@ -171,7 +171,7 @@ test "a roll's rates are those of its tracing, away from its ends" {
   roll = Warp.rolled(40.3)
   nudge = axis.direction().scale(1e-7)
   measured = (roll.undo(point + nudge) - roll.undo(point)).scale(1e7)
-  rates = roll.rates(point, axis)
+  rates = (roll.rates_of_bending(point) else panic("a roll has them"))[Int(axis)]
   expect (rates - measured).abs().y <= 0.02 * measured.abs().y
   expect (rates - measured).abs().x <= 0.02 * measured.abs().x
 }

@@ -167,13 +167,30 @@ fn Run.length(self) -> F64 { @ahead + @behind }
 
 // Returns the layer's thickness, or none if it can't be told from this point.
 fn Probe.measure(self, point: Vector, sheets: [Sheet]) -> F64? {
-  var run = @run_through(point)
-  if run.length() < @limit and @is_even(run) { return run.length() }
+  run = @run_through(point)
+  if run.length() >= @limit { return none }
+  if @is_even(run) { return run.length() }
+  @measure_skin(point, sheets) else @measure_uneven(run, sheets)
+}
 
-  // An uneven run is a thin layer only if its sheet has been pressed thin.
+// A sheet doesn't account for the cuts and seams that came after a twist. So a skin may be no sheet
+// by itself, but the overlap of one from before the twist and one from after.
+fn Probe.measure_skin(self, point: Vector, sheets: [Sheet]) -> F64? {
+  probe = Probe { ..self, sheet: try cells.thinnest_overlap(sheets) }
+  run = probe.run_through(point)
+
+  // Two faces may also be parallel at the corner of a bold patch, which is thicker close by.
+  if probe.longer_run_beside(run, 2.0 * run.length()) is not none { return none }
+  thickness = try probe.measure_uneven(run, sheets)
+  if is_below(thickness, @limit) { thickness } else { none }
+}
+
+// A run that curves or tapers is a thin layer only if its sheet is thin.
+fn Probe.measure_uneven(self, start: Run, sheets: [Sheet]) -> F64? {
   if not is_below(@sheet.thickness, @limit) { return none }
-  if sheets.any(other => @is_cut_off(run, other)) { return none }
-  while run.length() < @limit { run = @longer_run_beside(run) else break }
+  if sheets.any(other => @is_cut_off(start, other)) { return none }
+  var run = start
+  while run.length() < @limit { run = @longer_run_beside(run, run.length() / 8.0) else break }
 
   @thickness(run)
 }
@@ -213,8 +230,7 @@ fn Probe.is_cut_off(self, run: Run, other: Sheet) -> Bool {
 // millimeter that it's moved sideways, it has only clipped a corner or grazed a curve.
 const steepest_taper = 0.1
 
-fn Probe.longer_run_beside(self, run: Run) -> Run? {
-  shift = run.length() / 8.0
+fn Probe.longer_run_beside(self, run: Run, shift: F64) -> Run? {
   for eighth in 0..8 {
     other = @run_beside(run, eighth, shift) else continue
     if other.length() > run.length() + steepest_taper * shift { return other }

@@ -26,14 +26,25 @@ pub fn Warp.undo(self, point: Vector) -> Vector {
   }
 }
 
-// How fast each coordinate from before the warp changes as the point moves along `axis`.
-pub fn Warp.rates(self, point: Vector, axis: Axis) -> Vector {
-  if self is :rolled(radius) { return unrolling_rates(point, radius, axis.direction()) }
-  nudge = axis.direction().scale(1e-7)
-  (@undo(point + nudge) - @undo(point - nudge)).scale(1.0 / 2e-7)
+// How fast each coordinate from before the warp changes as the point moves along each axis.
+pub fn Warp.rates(self, point: Vector) -> [Vector; 3] {
+  along_each_axis(direction => {
+    nudge = direction.scale(1e-7)
+    (@undo(point + nudge) - @undo(point - nudge)).scale(1.0 / 2e-7)
+  })
 }
 
-// The rates leave out a roll's taper. Multiplying them by this puts it back.
+// A roll's rates, leaving out its taper and the slant of its spiral. Other warps have neither.
+pub fn Warp.rates_of_bending(self, point: Vector) -> [Vector; 3]? {
+  :rolled(radius) = self else return none
+  along_each_axis(direction => unrolling_rates(point, radius, direction))
+}
+
+fn along_each_axis(rate: fn(Vector) -> Vector) -> [Vector; 3] {
+  [rate(Axis.width.direction()), rate(Axis.height.direction()), rate(Axis.length.direction())]
+}
+
+// Multiplying the rates of bending by this puts a roll's taper back.
 pub fn Warp.taper(self, point: Vector) -> Vector {
   :rolled(radius) = self else return vec3(1.0, 1.0, 1.0)
   winding = winding_at(point, radius)
