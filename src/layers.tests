@@ -430,3 +430,21 @@ test "a slice that just catches a seam leaves a thin layer in the sheet, on whic
   expect warning_for(rod + line, 0.5) == "4 white 0.30"
   expect warning_for(rod + line, 0.3) == "none"
 }
+
+// A cane of 12 x 400 x 12 around a thread of 0.6 x 0.6, which is 1/400 of it. This takes 7 steps.
+const threaded_cane = """
+  slab a white 5.7 x 400 x 0.6
+  slab b blue 0.6 x 400 x 0.6
+  slab c white 5.7 x 400 x 0.6
+  join a b c as m
+  slab u white 12 x 400 x 5.7
+  slab v white 12 x 400 x 5.7
+  stack u m v as it
+
+  """
+
+test "the threads in a sheet of 4 x 19 are warned of when they're drawn out too thin" {
+  sheet = "{threaded_cane}tile it 4 x 19 into it\nturn it 90 about width\n"
+  expect warning_for("{sheet}stretch it to 21", 0.2) == "none"
+  expect warning_for("{sheet}stretch it to 84.2", 0.2) == "10 blue 0.15"
+}
