@@ -448,3 +448,10 @@ test "the threads in a sheet of 4 x 19 are warned of when they're drawn out too 
   expect warning_for("{sheet}stretch it to 21", 0.2) == "none"
   expect warning_for("{sheet}stretch it to 84.2", 0.2) == "10 blue 0.15"
 }
+
+test "so are those in every sheet up to 20 x 20, so no grid falls in step with the samples" {
+  (columns, rows) = (each(1..=20), each(1..=20))
+  sheet = "{threaded_cane}tile it {columns} x {rows} into it\nturn it 90 about width\n"
+  drawn_out = "{sheet}stretch it to {16.0 * 400.0 / F64(columns * rows)}"
+  expect thinnest_at_end(drawn_out, 0.2) is some(thickness) and thickness.is_near(0.15, 1e-6)
+}
