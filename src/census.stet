@@ -25,7 +25,7 @@ pub fn Census.count(edit self, clay: Clay, parts: [FormId], whole: Weights) {
     for at, part in parts {
       shape = clay.shape(part)
       found = parallel.filled_by(@per_part - done, index => {
-        clay.trace(part, sampling.scattered_point(shape.outline, done + index)).color
+        clay.trace(part, sampling.point(shape.outline, done + index)).color
       })
 
       for color in found { @hits[at][color] += 1 }

@@ -4,19 +4,9 @@ import ./clay { Outline }
 import ./space { Vector }
 import ./warps
 
-// Each point is this far on from the last, wrapping around. The steps are irrational, so unlike a
-// grid's points, no two share a height, and a regular stack of layers can't hide between them.
-const stride: Vector = vec3(0.414_213_562_373_095, 0.618_033_988_749_895, 0.302_775_637_731_995)
-
-// These form a lattice, which a twisted spiral or a tiled sheet can fall in step with. So they
-// mustn't be used to measure how much of a color there is.
-pub fn point(outline: Outline, index: Size) -> Vector {
-  inside(outline, stride.scale(F64(index) + 0.5).map(travel => travel - travel.floor()))
-}
-
 // Sobol's sequence, with Owen's scrambling. The first 2^n points are spread more evenly than random
 // ones, and the scrambling leaves no lattice for a pattern to fall in step with.
-pub fn scattered_point(outline: Outline, index: Size) -> Vector {
+pub fn point(outline: Outline, index: Size) -> Vector {
   // All of these are binary fractions written backward, with the digit for a half in the lowest
   // bit.
   var y: u64 = 0, z: u64 = 0, y_step: u64 = 1, next_y_step: u64 = 3, z_step: u64 = 1

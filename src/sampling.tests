@@ -6,7 +6,7 @@ test "1,024 scattered points lie one in each of 1,024 layers, and two in each of
   cells = each((1024, 1, 1), (1, 1024, 1), (1, 1, 1024), (8, 8, 8))
   var counts = Map<(Int, Int, Int), Int>()
   for index in 0..1024 {
-    place = scattered_point(:block, index)
+    place = point(:block, index)
     counts.increment(
       (cell_of(place.x, cells.0), cell_of(place.y, cells.1), cell_of(place.z, cells.2))
     )
