@@ -117,6 +117,19 @@ points in each part. These are the worst misses for any color in any part:
 That's for one cut. A part passes its error on to whatever is made of it, even by an exact cut. No
 cut of either kind gains or loses a gram.
 
+## Which thin layers are found
+
+Each piece is sampled at 4,096 points, so a scarce layer can lie between them. **Threads were found
+every time when they were 1/400 of their piece or more.** That's a measurement and not a guarantee.
+slow/threads.stet put a thread at a random place in 2,000 pieces of each kind below, and these are
+how many had no warning:
+
+| The threads' share of the piece | 1/200 | 1/400 | 1/800 | 1/1,600 | 1/2,500 | 1/4,096 |
+|-|-|-|-|-|-|-|
+| A lone thread in a block | 0 | 0 | 0 | 8 | 118 | 456 |
+| A lone thread in a log | 0 | 0 | 0 | 5 | 121 | 456 |
+| One in each slice of a sheet, up to 100 x 100 | 0 | 0 | 13 | 159 | 385 | 746 |
+
 ## What's proved and what's tested
 
 The proofs are about how a step, its weights and the warning are worked out. Reading the recipe and
@@ -180,6 +193,7 @@ Only tested:
   trimmed skins. In random recipes, plain clay must never measure thinner than its piece, and fine
   stripes must be found. A twisted cane's skin must measure what an untwisted one's does, however it's
   then rounded, rolled or stretched. NOTES.md says what counts as a layer, and how exact the measure is.
+- That the samples meet the threads in every sheet up to 20 x 20, where those are 1/400 of it.
 - The grams in each part of an exact cut, against its share by length, in random stacks of any weight
   and in random twisted rolls that are worked further, then cut and tiled.
 - The grams in each part of an estimated cut, against known amounts in stacks, sheets and random
