@@ -162,6 +162,20 @@ test "pictures that can't be saved" with scenarios {
   })
 }
 
+test "a recipe that a picture would replace is refused, but not if the pictures have other names"
+    with scenarios {
+  text = "color white #ffffff\nslab a white 100 x 100 x 10\nflatten a to 5 keeping width\n"
+  with_recipe(text, () => {
+    write_file("out/step-02.svg", text)
+    message = "clay: the picture \"./out/step-02.svg\" is the recipe, so nothing was saved\n"
+    expect run_command("out/step-02.svg -o ./out --size 16")
+      == CommandResult { exit_code: 2, stderr: message }
+    expect read_file("out/step-01.svg") is none
+    expect run_command("out/step-02.svg -o out --format ppm --size 16") == run_command("in")
+    expect read_file("out/step-02.svg") == text
+  })
+}
+
 test "a mistake is reported with its line" with scenarios {
   with_recipe("{cane}\ntwist cane 90", () => {
     expect run_command("in")
