@@ -176,6 +176,32 @@ test "a recipe that a picture would replace is refused, but not if the pictures 
   })
 }
 
+// A run into another folder says which names are those of pictures.
+test "no run changes its recipe, and one is refused just when it would" with scenarios {
+  text = "color white white\nslab a white 9 x 9 x 9\nround a\nslice a at 1 2 3\n"
+  name = "{each("step", "slice")}-{each("01", "02", "03", "04", "002")}.{each("svg", "ppm")}"
+  options = "--size 2 --format {each("svg", "ppm")}"
+  with_recipe(text, () => {
+    elsewhere = run_command("in -o other {options}")
+    write_file("o/{name}", text)
+    result = run_command("o/{name} -o other/../o/ {options}")
+    expect read_file("o/{name}") == text
+    if read_file_bytes("other/{name}") is none {
+      expect result == elsewhere
+    } else {
+      expect result.exit_code == 2 and result.stdout == "" and result.stderr.contains(name)
+    }
+  })
+}
+
+test "a mistake in a recipe is reported before a picture that would replace it" with scenarios {
+  with_recipe(cane, () => {
+    write_file("o/step-01.svg", "{cane}\nroll cane")
+    expect run_command("o/step-01.svg -o o")
+      == CommandResult { exit_code: 1, stderr: "clay: line 8: cane was used up on line 7\n" }
+  })
+}
+
 test "a mistake is reported with its line" with scenarios {
   with_recipe("{cane}\ntwist cane 90", () => {
     expect run_command("in")

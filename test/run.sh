@@ -28,6 +28,32 @@ expect_text err 'no such file or folder'
 expect_exit 0 "$PROGRAM" --help
 expect_text out usage
 
+# Runs a command that makes the last picture the recipe, and then the program, which has to refuse.
+expect_recipe_kept() {
+  rm -rf r o away
+  mkdir o away
+  printf 'color white ivory\nslab a white 9 x 9 x 9\nslice a\n' | tee original > r
+  sh -c "$1"
+  before=$(ls -Ai o)
+  expect_exit 2 "$PROGRAM" "$2" -o "$3"
+  expect_text err slice-01.svg
+  cmp "$2" original && [ ! -s out ] && [ "$(ls -Ai o)" = "$before" ] || { echo "$1"; exit 1; }
+}
+
+expect_recipe_kept 'mv r o/slice-01.svg' "$PWD/o/slice-01.svg" away/../o
+expect_recipe_kept 'mv r o/slice-01.svg; ln -s o/slice-01.svg r' r o
+expect_recipe_kept 'mv r o/slice-01.svg; ln -s ../o away/link' o/slice-01.svg away/link
+expect_recipe_kept 'ln r o/slice-01.svg' r o
+expect_recipe_kept 'ln -s ../r o/slice-01.svg' r o
+expect_recipe_kept 'mv r o/r; ln -s r o/slice-01.svg' o/r o
+expect_recipe_kept 'ln -s ../r away/link; ln -s ../away/link o/slice-01.svg' r o
+expect_recipe_kept 'ln -s ../original o/step-01.svg; ln r o/slice-01.svg' r o
+
+# A link to any other file isn't the recipe, and no picture is saved through it.
+rm o/slice-01.svg
+expect_exit 3 "$PROGRAM" r -o o
+cmp r original
+
 # A roll of a million tonnes, with the most twist, is cut exactly by length, and by width to 2%.
 cat > roll <<END
 color white white
