@@ -1,7 +1,7 @@
 # Notes
 
 ## Open questions about the spec
-None.
+- Should the program be allowed to read any file, so that it can follow every link? It may read only the recipe and the output folder, so a symbolic link in that folder can't lead anywhere else. A picture that's such a link to a second, hard-linked name of the recipe then exits with 3 and not 2, and a recipe that's given by such a link can't be read. The recipe is safe either way, so the narrow limit stays.
 
 ## Rules that must always hold
 1. Cutting, trimming, tiling and joining never gain or lose a gram of any color.
@@ -18,6 +18,7 @@ None.
 12. What was at the middle of a piece is still at its middle after a trim.
 13. Trimming a block by width never changes its length, nor trimming it by length its width.
 14. A sampled skin that's evenly thin is warned of at the step that thins it, whether or not the clay was twisted first.
+15. A run never changes my recipe.
 
 ## Other rules
 - Slabs count as steps, and colors and slices don't. There's one warning at most. If layers tie for the thinnest, it may name any of them.
@@ -34,7 +35,7 @@ None.
 - A tiled sheet and its rest weigh what a `cut` at that place would give, and both are sampled for the warning.
 - A piece that's exactly 1% over or under a trim's size is within 1%, with the same allowance for rounding as in tiling.
 - A trim is weighed as a cut into two parts, the piece and then its scrap. So it can differ by a gram from cutting in three and joining the ends, or by more if it's estimated. The two ends are never pieces by themselves, so only the joined scrap is held to the size limits and sampled for the warning.
-- Pictures replace files of the same name, and nothing else in the folder is touched, so a longer recipe's old pictures stay.
+- Pictures replace files of the same name, and nothing else in the folder is touched, so a longer recipe's old pictures stay. A picture is never saved through a symbolic link. Unless the link leads to the recipe, the run stops at that picture with 3.
 - Sizes are reported to a tenth of a millimeter, or two digits below 1, so a slice at a reported size may be refused as just outside. `100%` is always inside.
 - A slice that runs exactly along a seam shows the clay on its far side, as you look at it.
 - Layers finer than a pixel are averaged as light, but a slice has no depth, so one that lies within a single layer shows just its color, however thin it is. Pigments aren't mixed, so real kneaded clay may come out darker.

@@ -18,8 +18,10 @@ lump that it came from.
 | `--size PIXELS` | The longer side of a slice or a view, up to 4096 (600) |
 
 It exits with 0, even after a warning, 1 for a mistake in the recipe, 2 for a bad option or a recipe
-that can't be read, and 3 if it can't write. Pictures of 20 steps take a few seconds, and those of
-200 a few minutes, so use a smaller `--size` for a long recipe.
+that can't be read, and 3 if it can't write. The recipe may live in the output folder. But if one of
+the pictures is the recipe itself, by any path or link, it names that picture, saves nothing and
+exits with 2. Pictures of 20 steps take a few seconds, and those of 200 a few minutes, so use a
+smaller `--size` for a long recipe.
 
 ## A recipe
 
@@ -198,6 +200,7 @@ Only tested:
   and in random twisted rolls that are worked further, then cut and tiled.
 - The grams in each part of an estimated cut, against known amounts in stacks, sheets and random
   twisted rolls, and against the model's specks in rolled and joined clay.
+- That a run leaves its recipe alone, under each picture's name and through symbolic and hard links.
 - Reading recipes, accepting the good ones, the report's words and the pictures, including that a
   color's area in a slice matches its weight.
 

@@ -20,15 +20,23 @@ pub fn each_file<E>(
   resolution: Resolution,
   save: fn(Str, [u8]) fails E,
 ) {
-  for index in 0..session.outcomes.size {
-    card = step_card(session, warning, index, resolution)
-    save(file_name("step", index, session.outcomes.size, format), encode(card, format))
-  }
+  steps = session.outcomes.size
+  for at, name in file_names(session, format) {
+    card = if at < steps {
+      step_card(session, warning, at, resolution)
+    } else {
+      slice_card(session, at - steps, resolution)
+    }
 
-  for index in 0..session.looks.size {
-    card = slice_card(session, index, resolution)
-    save(file_name("slice", index, session.looks.size, format), encode(card, format))
+    save(name, encode(card, format))
   }
+}
+
+// The steps' pictures come first, and then the slices'.
+pub fn file_names(session: Session, format: Format) -> List<Text> {
+  (steps, looks) = (session.outcomes.size, session.looks.size)
+  List.filled_by(steps, index => file_name("step", index, steps, format))
+    + List.filled_by(looks, index => file_name("slice", index, looks, format))
 }
 
 fn step_card(session: Session, warning: Warning?, index: Size, resolution: Resolution) -> Card {

@@ -27,7 +27,11 @@ Options is cli.Cli {
   recipe as "RECIPE", out as "-o --out FOLDER", format as "--format"
 }
 
-type Failure = in_recipe(Mistake) | read_failed(io.Error) | write_failed(io.Error)
+type Failure =
+  | in_recipe(Mistake)
+  | read_failed(io.Error)
+  | picture_is_recipe(Path)
+  | write_failed(io.Error)
 
 // Nothing is saved or printed until the whole recipe has been followed without a mistake.
 claim before save_pictures(_, _, _, _) { session.follow returned _ }
@@ -37,6 +41,11 @@ claim never uses Stdout except [io.with_stdout, cli.read, cli.report]
 
 fn save_pictures(followed: Session, warning: Warning?, folder: Path, options: Options) {
   io.make_folders(folder)
+  for name in gallery.file_names(followed, options.format) {
+    path: Path = "{folder}/{name}"
+    if is_recipe(path, options) { fail Failure.picture_is_recipe(path) }
+  }
+
   gallery.each_file(
     followed,
     warning,
@@ -46,12 +55,20 @@ fn save_pictures(followed: Session, warning: Warning?, folder: Path, options: Op
   )
 }
 
+// A picture's link is followed only to see where it leads, since nothing is saved through one. If
+// it loops, or leads out of both the folder and the recipe, it's left for the save to refuse.
+fn is_recipe(path: Path, options: Options) -> Bool {
+  io.is_same_file(path.any_links(), options.recipe.path()) catch e {
+    if e.reason is :denied | :invalid { false } else { fail e }
+  }
+}
+
 fn run(options: Options) {
   text = io.read_text(options.recipe.path()) catch e { fail Failure.read_failed(e) }
   followed = session.follow(recipe.parse(text)) catch e { fail Failure.in_recipe(e) }
   warning = layers.first_warning(followed.studio.clay, followed.outcomes, options.thin)
   if options.out is some(folder) {
-    save_pictures(followed, warning, folder.path(), options) catch e {
+    save_pictures(followed, warning, folder.path(), options) catch io.Error(e) {
       fail Failure.write_failed(e)
     }
   }
@@ -68,6 +85,8 @@ fn main() -> u8 {
       :in_recipe(mistake) =>
         io.report(1, "clay: line {mistake.line}: {system.unquoted_line(mistake.message)}")
       :read_failed(e) => io.report(2, "clay: {e}")
+      :picture_is_recipe(path) =>
+        io.report(2, "clay: the picture {path} is the recipe, so nothing was saved")
       :write_failed(e) => io.report(3, "clay: the output is incomplete: {e}")
     }
   }

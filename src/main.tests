@@ -167,7 +167,7 @@ test "a recipe that a picture would replace is refused, but not if the pictures 
   text = "color white #ffffff\nslab a white 100 x 100 x 10\nflatten a to 5 keeping width\n"
   with_recipe(text, () => {
     write_file("out/step-02.svg", text)
-    message = "clay: the picture \"./out/step-02.svg\" is the recipe, so nothing was saved\n"
+    message = "clay: the picture ./out/step-02.svg is the recipe, so nothing was saved\n"
     expect run_command("out/step-02.svg -o ./out --size 16")
       == CommandResult { exit_code: 2, stderr: message }
     expect read_file("out/step-01.svg") is none
