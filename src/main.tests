@@ -209,6 +209,27 @@ test "a mistake is reported with its line" with scenarios {
   })
 }
 
+test "a bare carriage return ends a line, and its comment" with scenarios {
+  plate = "# a plate\rcolor white #ffffff\rslab a white 100 x 100 x 10 # the base\r"
+  with_recipe("{plate}flatten a to 5 keeping width\r", () => {
+    expected = """
+      Step 1: slab a white 100 x 100 x 10
+        a: block 100 x 100 x 10 mm, 190 g white
+      Step 2: flatten a to 5 keeping width
+        a: block 100 x 200 x 5 mm, 190 g white
+
+      Left on the bench:
+        a: block 100 x 200 x 5 mm, 190 g white
+
+      """
+    expect run_command("in") == CommandResult { stdout: expected }
+
+    write_file("in", "# a plate\rcolor white #ffffff\r\n\rslab a white 100 x 100 x 10\n\rroll b\r")
+    expect run_command("in")
+      == CommandResult { exit_code: 1, stderr: "clay: line 6: there's no piece named b\n" }
+  })
+}
+
 test "a recipe that can't be read" with scenarios {
   with_recipe(cane, () => {
     expect run_command("x")
