@@ -51,6 +51,34 @@ test "comments, blank lines and spacing are ignored, and lines are still counted
   expect recipe.instructions is [:step(Step { line: 4, text: "roll a", .. })]
 }
 
+table LineEnd | text: Str {
+  line_feed   | "\n"
+  bare_return | "\r"
+  both        | "\r\n"
+}
+
+table Line  | text: Str {
+  blank     | ""
+  comment   | "# a note"
+  step      | "roll a"
+  explained | "roll a # tightly"
+}
+
+test "every step is read, on its own line, whatever mixture of line ends there is" (
+  lines: List<(Line, LineEnd)>,
+) {
+  var text = "", expected = List<Int>()
+  for at, (line, end) in lines {
+    // Without a space between them, two line ends would make one.
+    if text.ends_with("\r") and line == :blank and end == :line_feed { text.add(" ") }
+    text.add(line.text + end.text)
+    if line is :step | :explained { expected.push(at + 1) }
+  }
+
+  read = parse("{text}roll a").instructions.map(each => if each is :step(it) { it.line } else { 0 })
+  expect read == expected + [lines.size + 1]
+}
+
 test "a slice is through the middle of the length, unless it says otherwise" {
   middle = Slice { line: 1, piece: "a", axis: :length, at: :percent(50.0), tilt: 0.0, swing: 0.0 }
   expect parse("slice a").instructions == [:slice(middle)]
