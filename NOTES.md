@@ -31,6 +31,7 @@
 - A `slice` line doesn't use up its piece, and one along a log doesn't knock it square. So it shows the round log's inside, which has another size and pattern than the face of a `cut` at the same place.
 - A new piece may take the name of one that's used up, but not of one that's still on the bench. `as`, `into`, `by` and `at` can't be names.
 - In tiling, sizes that differ by less than a billionth, or by a billionth of a millimeter below 1 mm, are the same size. Any more that's left over is clay, so a rest that's shorter than 0.001 mm is a mistake whether it's named or not.
+- A carriage return, a line feed, or the two together in that order each end one line of a recipe, in any mixture.
 - Columns and rows are written without a decimal point. `woven` needs square slices even in a sheet of 1 x 1.
 - A tiled sheet and its rest weigh what a `cut` at that place would give, and both are sampled for the warning.
 - A piece that's exactly 1% over or under a trim's size is within 1%, with the same allowance for rounding as in tiling.

@@ -33,8 +33,10 @@ type Verb =
 const max_twist_degrees = 360_000.0
 
 pub fn parse(text: Str) -> Recipe {
+  // `lines` doesn't take a bare carriage return for a line's end.
+  with_line_feeds = text.trim_prefix("\u{feff}").replace("\r\n", "\n").replace("\r", "\n")
   var recipe = Recipe {}
-  for index, line in text.trim_prefix("\u{feff}").lines() {
+  for index, line in with_line_feeds.lines() {
     var words = Words(line, index + 1)
     if words.is_done() { continue }
     recipe.add_line(edit words)
