@@ -25,10 +25,10 @@
 - A layer is a run of one color, so two white sheets that touch are one layer. The taper of a roll's feathered ends and its very core doesn't count as thinning. Nor does the sliver where a knife, a seam or the surface grazes a curved layer, however wide it is, or the corner of a bold patch. But a skin that's evenly thin, over a patch eight times as wide as it's thick, counts however it was made.
 - Each piece is sampled at 4,096 fixed points for the warning, so a scarce layer may be missed, even if it's well over 1/4,096 of the piece. README.md gives the share from which threads were measured to be found. A flat layer exactly at the chosen thickness isn't below it. A curved one is measured along straight lines, which can be off by a few percent, or a tenth for a thread with corners.
 - A slab's weight is rounded to the nearest gram, which may be 0. A cut that's estimated shares each color by where the samples of each part find it, or by volume if none does. With bold layers, each part has to be within a gram plus 2% of its share. A part takes from 16,384 to about a million samples, so a cut is slower where a color is scarce.
-- A color's odd grams go to the parts that rounding has cost the most so far, and in a tie to the earlier part, so equal parts weigh the same to within a gram. A tie between unequal parts may still go either way if the cut isn't at round percentages. A share counts as whole, and so is met exactly, if it misses a whole number by under a hundred-millionth of its color's weight and under 0.01 g, or less in a cut of 100 parts or more.
+- A color's odd grams go to the parts that rounding has cost the most so far, and in a tie to the earlier part, so equal parts of an exact cut weigh the same to within a gram. Those of an estimated cut can differ by more, which rounding each slab sometimes forces. A tie between unequal parts may still go either way if the cut isn't at round percentages. A share counts as whole, and so is met exactly, if it misses a whole number by under a hundred-millionth of its color's weight and under 0.01 g, or less in a cut of 100 parts or more.
 - Every side of a piece stays between 0.001 mm and 100 m, a twist is at most 1,000 turns, and a slice leans at most 90 degrees.
 - A log stays round when it's stretched, twisted, cut, trimmed or joined to other logs by length, or turned so that it still lies along the length, and so does its rest after tiling. Before any other step it's knocked square, and a cut's places, a trim's size and the width that flattening keeps are measured after that.
-- A `slice` line doesn't use up its piece, and one along a log doesn't knock it square. So it shows the round log's inside, which has another size and pattern than the face of a `cut` at the same place.
+- A `slice` line doesn't use up its piece, and one along a log doesn't knock it square. So it shows the round log's inside, which has another size and pattern than the face of a `cut` at the same place. One that only touches the log's side is blank.
 - A new piece may take the name of one that's used up, but not of one that's still on the bench. `as`, `into`, `by` and `at` can't be names.
 - In tiling, sizes that differ by less than a billionth, or by a billionth of a millimeter below 1 mm, are the same size. Any more that's left over is clay, so a rest that's shorter than 0.001 mm is a mistake whether it's named or not.
 - A carriage return, a line feed, or the two together in that order each end one line of a recipe, in any mixture.
