@@ -199,6 +199,12 @@ test "a roll's thinnest band is the outer one after its first turn, whatever she
   expect_thinnest(steps, band, 1.2 * band)
 }
 
+test "kneading is warned of when its layers are thin, and not for a feathered end that's level" {
+  dough = "slab a white 160 x 60 x 10\nslab b blue 160 x 60 x 10\nstack a b as it\nroll it\n"
+  round = "turn it 90 about height\nflatten it to 24 keeping length\nroll it\n"
+  expect warning_for("{dough}twist it 270\n{round.repeat(3)}", 0.2).starts_with("13 ")
+}
+
 const thicken = "slab more white 600 x 100 x 2\nstack a more as a\n"
 
 test "a log that's drawn out thinner than the limit is itself the thin layer" {
