@@ -205,6 +205,14 @@ test "kneading is warned of when its layers are thin, and not for a feathered en
   expect warning_for("{dough}twist it 270\n{round.repeat(3)}", 0.2).starts_with("13 ")
 }
 
+test "a roll's feathered ends don't count, however flat they're pressed" (height: Height) {
+  roll = "slab a white 600 x 100 x 8\nslab b blue 600 x 100 x 8\nstack a b as it\nroll it\n"
+
+  // Knocked square, the roll is 98 mm high, and its thinnest band is over 4 mm.
+  band = 4.0 * F64(height) / 98.0
+  expect thinnest_at_end("{roll}flatten it to {height} keeping length", band / 2.0) is none
+}
+
 const thicken = "slab more white 600 x 100 x 2\nstack a more as a\n"
 
 test "a log that's drawn out thinner than the limit is itself the thin layer" {
