@@ -169,7 +169,7 @@ fn Run.length(self) -> F64 { @ahead + @behind }
 fn Probe.measure(self, point: Vector, sheets: [Sheet]) -> F64? {
   run = @run_through(point)
   if run.length() >= @limit { return none }
-  if @is_even(run) { return run.length() }
+  if not sheets.any(other => @is_feathered(other)) and @is_even(run) { return run.length() }
   @measure_skin(point, sheets) else @measure_uneven(run, sheets)
 }
 
@@ -193,6 +193,12 @@ fn Probe.measure_uneven(self, start: Run, sheets: [Sheet]) -> F64? {
   while run.length() < @limit { run = @longer_run_beside(run, run.length() / 8.0) else break }
 
   @thickness(run)
+}
+
+// Whether the other sheet lies along this one, and a roll has tapered it to under half. Such an end
+// can be pressed so flat that it passes for even.
+fn Probe.is_feathered(self, other: Sheet) -> Bool {
+  other.taper > 2.0 and other.exact_normal.dot(@sheet.normal).abs() >= 0.99
 }
 
 // Faces that part by less than this for each millimeter along them are parallel.
