@@ -22,7 +22,7 @@
 
 ## Other rules
 - Slabs count as steps, and colors and slices don't. There's one warning at most. If layers tie for the thinnest, it may name any of them.
-- A layer is a run of one color, so two white sheets that touch are one layer. The taper of a roll's feathered ends and its very core doesn't count as thinning, however flat it's pressed. Nor does the sliver where a knife, a seam or the surface grazes a curved layer, however wide it is, or the corner of a bold patch. But any other skin that's evenly thin, over a patch eight times as wide as it's thick, counts however it was made. In twisted clay, a narrower one that runs into thicker clay of its color may pass for a corner.
+- A layer is a run of one color, so two white sheets that touch are one layer. The taper of a roll's feathered ends and its very core doesn't count as thinning, however flat it's pressed. Nor does the sliver where a knife, a seam or the surface grazes a curved layer, however wide it is, or the corner of a bold patch. But any other skin that's evenly thin, over a patch eight times as wide as it's thick, counts however it was made. In twisted clay, a narrower one that runs into thicker clay of its color may pass for a corner, and so may the very edge of a wide one.
 - Each piece is sampled at 4,096 fixed points for the warning, so a scarce layer may be missed, even if it's well over 1/4,096 of the piece. README.md gives the share from which threads were measured to be found. A flat layer exactly at the chosen thickness isn't below it. A curved one is measured along straight lines, which can be off by a few percent, or a tenth for a thread with corners.
 - A slab's weight is rounded to the nearest gram, which may be 0. A cut that's estimated shares each color by where the samples of each part find it, or by volume if none does. With bold layers, each part has to be within a gram plus 2% of its share. A part takes from 16,384 to about a million samples, so a cut is slower where a color is scarce.
 - A color's odd grams go to the parts that rounding has cost the most so far, and in a tie to the earlier part, so equal parts of an exact cut weigh the same to within a gram. Those of an estimated cut can differ by more, which rounding each slab sometimes forces. A tie between unequal parts may still go either way if the cut isn't at round percentages. A share counts as whole, and so is met exactly, if it misses a whole number by under a hundred-millionth of its color's weight and under 0.01 g, or less in a cut of 100 parts or more.

@@ -193,8 +193,9 @@ Only tested:
   parts that were cut along a seam, and slices along one, with their slabs' colors.
 - Measuring a layer, against the known thicknesses of stacks, twists, rings, rolls, threads and
   trimmed skins. In random recipes, plain clay must never measure thinner than its piece, and fine
-  stripes must be found. A twisted cane's skin must measure what an untwisted one's does, once it's
-  rounded, rolled or stretched. NOTES.md says what counts as a layer, and how exact the measure is.
+  stripes must be found. A twisted cane's even skin must measure what an untwisted one's does, once
+  it's rounded, rolled or stretched. NOTES.md says what counts as a layer, and how exact the measure
+  is.
 - That the samples meet the threads in every sheet up to 20 x 20, where those are 1/400 of it.
 - The grams in each part of an exact cut, against its share by length, in random stacks of any weight
   and in random twisted rolls that are worked further, then cut and tiled.

@@ -394,20 +394,38 @@ table Working | lines: Str {
 
 type Workings = List<Working> where it.size <= 3
 
+// Other workings can leave a skin much thinner at a few spots than elsewhere.
+fn leaves_skin_even(workings: [Working]) -> Bool {
+  workings.all(working => working is :rounded | :rolled | :drawn_out)
+    and workings.count(working => working == :rolled) <= 1
+}
+
 // A frame looks the same after a twist, so the cane that was never bent says what's right.
-test "a skin measures the same whether or not its cane was twisted, whatever is done with it next" (
-  bends: Bends,
-  tenths: Height,
-  workings: Workings,
-) {
+fn expect_same_skin(bends: [Bend], tenths: Height, workings: [Working]) {
   cane = "slab it white 30 x 100 x 30\n{frame}"
   bending = "twist it 90\n{bends.map(bend => bend.lines).join("")}stretch it to 100\n"
   trim = "cut it into it scrap by height at {35.0 + F64(tenths) / 10.0}\n"
   rest = "{trim}{workings.map(working => working.lines).join("")}round it"
-  match (thinnest_at_end(cane + rest, 1.0), thinnest_at_end(cane + bending + rest, 1.0)) {
-    (some(plain), some(twisted)) => expect twisted.is_near(plain, 0.03 * plain)
-    (plain, twisted) => expect twisted == plain
-  }
+  limit = 1.0
+  plain = thinnest_at_end(cane + rest, limit) else limit
+  twisted = thinnest_at_end(cane + bending + rest, limit) else limit
+  if leaves_skin_even(workings) { expect twisted.is_near(plain, 0.03 * plain) }
+
+  // A sample that's at a seam or a corner doesn't count, and those aren't the same ones after a
+  // twist. So an uneven skin has to be found, but not at its very thinnest.
+  if plain < limit / 2.0 { expect twisted < limit }
+}
+
+test "a skin is found whether or not its cane was twisted, and if it's even it measures the same" (
+  bends: Bends,
+  tenths: Height,
+  workings: Workings,
+) {
+  expect_same_skin(bends, tenths, workings)
+}
+
+test "so is one whose thinnest sample is right beside the thick wrapper" {
+  expect_same_skin([], 2, [:twisted, :tiled, :twisted])
 }
 
 test "a skin is found in the round whichever way it faced when its cane was twisted" {
