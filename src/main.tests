@@ -159,6 +159,7 @@ test "pictures that can't be saved" with scenarios {
     write_file("o", "a file")
     result = run_command("in --out o")
     expect result.exit_code == 3 and result.stderr.starts_with("clay: the output is incomplete: ")
+    expect result.stdout == ""
   })
 }
 
@@ -263,5 +264,200 @@ test "a trimmed piece and its scrap are both sampled for the warning" with scena
     // The scrap's two slivers of blue meet, and are one layer.
     thickness = if size == 6.2 { 0.1 } else { 0.2 }
     expect run_command("in --thin 0.3").stdout.contains("\n  {layer} is down to {thickness} mm.\n")
+  })
+}
+
+test "the warning gives the thinnest sample's place, after flattening each way" with scenarios {
+  flattened = """
+    color white #ffffff
+    color blue #26407a
+    slab a white 100 x 50 x 8
+    slab b blue 100 x 50 x 4
+    stack a b as s
+    flatten s to 3
+    flatten s to 1.5 keeping length
+    flatten s to 0.75 keeping width
+    """
+  with_recipe(flattened, () => {
+    expected = """
+      Step 1: slab a white 100 x 50 x 8
+        a: block 100 x 50 x 8 mm, 76 g white
+      Step 2: slab b blue 100 x 50 x 4
+        b: block 100 x 50 x 4 mm, 38 g blue
+      Step 3: stack a b as s
+        s: block 100 x 50 x 12 mm, 76 g white + 38 g blue
+      Step 4: flatten s to 3
+        s: block 200 x 100 x 3 mm, 76 g white + 38 g blue
+      Step 5: flatten s to 1.5 keeping length
+        s: block 400 x 100 x 1.5 mm, 76 g white + 38 g blue
+      Step 6: flatten s to 0.75 keeping width
+        s: block 400 x 200 x 0.75 mm, 76 g white + 38 g blue
+
+      Left on the bench:
+        s: block 400 x 200 x 0.75 mm, 76 g white + 38 g blue
+
+      Warning: step 5 (line 7) is the first with a layer thinner than 1 mm.
+        In s, blue is down to 0.5 mm.
+        That's 316.6 mm from the left, 35.8 from the front and 1 from the bottom.
+
+      """
+    expect run_command("in --thin 1") == CommandResult { stdout: expected }
+  })
+}
+
+test "logs that are joined end to end stay round until they're turned sideways" with scenarios {
+  rod = """
+    color white #ffffff
+    color blue #26407a
+    slab a white 40 x 100 x 40
+    slab b blue 20 x 200 x 20
+    round a
+    round b
+    join a b as rod by length
+    turn rod 180 about height
+    turn rod -90 about height
+    flip rod
+    cut rod into p q by width at 50
+    """
+  with_recipe(rod, () => {
+    expected = """
+      Step 1: slab a white 40 x 100 x 40
+        a: block 40 x 100 x 40 mm, 304 g white
+      Step 2: slab b blue 20 x 200 x 20
+        b: block 20 x 200 x 20 mm, 152 g blue
+      Step 3: round a
+        a: log 45.1 mm across and 100 long, 304 g white
+      Step 4: round b
+        b: log 22.6 mm across and 200 long, 152 g blue
+      Step 5: join a b as rod by length
+        rod: log 45.1 mm across and 150 long, 304 g white + 152 g blue
+      Step 6: turn rod 180 about height
+        rod: log 45.1 mm across and 150 long, 304 g white + 152 g blue
+      Step 7: turn rod -90 about height
+        rod: block 150 x 40 x 40 mm, 304 g white + 152 g blue
+      Step 8: flip rod
+        rod: block 150 x 40 x 40 mm, 304 g white + 152 g blue
+      Step 9: cut rod into p q by width at 50
+        p: block 50 x 40 x 40 mm, 152 g blue
+        q: block 100 x 40 x 40 mm, 304 g white
+
+      Left on the bench:
+        p: block 50 x 40 x 40 mm, 152 g blue
+        q: block 100 x 40 x 40 mm, 304 g white
+
+      """
+    expect run_command("in") == CommandResult { stdout: expected }
+  })
+}
+
+test "each slice is listed with its step, its place and its lean" with scenarios {
+  sliced = """
+    color white #ffffff
+    color blue #26407a
+    slab a white 100 x 80 x 5
+    slab b blue 100 x 80 x 5
+    stack a b as cane
+    slice cane
+    roll cane
+    slice cane at 12 75% tilt 30 swing -15
+    stretch cane to 320
+    slice cane by width
+    """
+  with_recipe(sliced, () => {
+    expected = """
+      Step 1: slab a white 100 x 80 x 5
+        a: block 100 x 80 x 5 mm, 76 g white
+      Step 2: slab b blue 100 x 80 x 5
+        b: block 100 x 80 x 5 mm, 76 g blue
+      Step 3: stack a b as cane
+        cane: block 100 x 80 x 10 mm, 76 g white + 76 g blue
+      Step 4: roll cane
+        cane: log 35.7 mm across and 80 long, 76 g white + 76 g blue
+      Step 5: stretch cane to 320
+        cane: log 17.8 mm across and 320 long, 76 g white + 76 g blue
+
+      Slice 1: cane after step 3, by length at 40 mm
+      Slice 2: cane after step 4, by length at 12 mm, tilt 30, swing -15
+      Slice 3: cane after step 4, by length at 60 mm, tilt 30, swing -15
+      Slice 4: cane after step 5, by width at 8.9 mm
+
+      Left on the bench:
+        cane: log 17.8 mm across and 320 long, 76 g white + 76 g blue
+
+      """
+    expect run_command("in") == CommandResult { stdout: expected }
+  })
+}
+
+test "the report gives odd grams in turn, a tie to the earlier part and a near tie to the nearer"
+    with scenarios {
+  cuts = """
+    color white #ffffff
+    color blue #26407a
+    slab a white 60 x 40 x 9
+    slab b blue 60 x 40 x 9
+    stack a b as a
+    cut a into a b c d
+    slab e white 100 x 100 x 10
+    cut e into e f at 25%
+    slab g blue 100 x 70 x 10
+    cut g into g h at 49.99999999%
+    """
+  with_recipe(cuts, () => {
+    expected = """
+      Step 1: slab a white 60 x 40 x 9
+        a: block 60 x 40 x 9 mm, 41 g white
+      Step 2: slab b blue 60 x 40 x 9
+        b: block 60 x 40 x 9 mm, 41 g blue
+      Step 3: stack a b as a
+        a: block 60 x 40 x 18 mm, 41 g white + 41 g blue
+      Step 4: cut a into a b c d
+        a: block 60 x 10 x 18 mm, 11 g white + 10 g blue
+        b: block 60 x 10 x 18 mm, 10 g white + 11 g blue
+        c: block 60 x 10 x 18 mm, 10 g white + 10 g blue
+        d: block 60 x 10 x 18 mm, 10 g white + 10 g blue
+      Step 5: slab e white 100 x 100 x 10
+        e: block 100 x 100 x 10 mm, 190 g white
+      Step 6: cut e into e f at 25%
+        e: block 100 x 25 x 10 mm, 48 g white
+        f: block 100 x 75 x 10 mm, 142 g white
+      Step 7: slab g blue 100 x 70 x 10
+        g: block 100 x 70 x 10 mm, 133 g blue
+      Step 8: cut g into g h at 49.99999999%
+        g: block 100 x 35 x 10 mm, 66 g blue
+        h: block 100 x 35 x 10 mm, 67 g blue
+
+      Left on the bench:
+        a: block 60 x 10 x 18 mm, 11 g white + 10 g blue
+        b: block 60 x 10 x 18 mm, 10 g white + 11 g blue
+        c: block 60 x 10 x 18 mm, 10 g white + 10 g blue
+        d: block 60 x 10 x 18 mm, 10 g white + 10 g blue
+        e: block 100 x 25 x 10 mm, 48 g white
+        f: block 100 x 75 x 10 mm, 142 g white
+        g: block 100 x 35 x 10 mm, 66 g blue
+        h: block 100 x 35 x 10 mm, 67 g blue
+
+      """
+    expect run_command("in") == CommandResult { stdout: expected }
+  })
+}
+
+const one_slab = "color white #ffffff\ncolor blue #26407a\nslab a white 100 x 100 x 10\n"
+
+test "a piece that was halved can't be sliced, and none can be stacked on itself" with scenarios {
+  (lines, message) = each(
+    ("halve a into b c\nslice a\n", "line 5: a was used up on line 4"),
+    ("stack a a as b\n", "line 4: a was used up on line 4"),
+  )
+
+  with_recipe(one_slab + lines, () => {
+    expect run_command("in") == CommandResult { exit_code: 1, stderr: "clay: {message}\n" }
+  })
+}
+
+test "a thickness of 0 is refused by the option's name, with no report" with scenarios {
+  with_recipe(one_slab, () => {
+    result = run_command("in --thin 0")
+    expect result.exit_code == 2 and result.stdout == "" and result.stderr.contains("thin")
   })
 }
