@@ -4,9 +4,10 @@ import vectors { vec3 }
 import ./space { Axis, Vector }
 import ./warps { Warp }
 
-// The clay between two opposite faces of a cell, in millimeters of the finished piece. The normal
-// points from the first face to the second, and the point is `depth` past the first.
-pub data Sheet {
+// The clay between two opposite faces of a cell, in millimeters of the finished piece. A layer may
+// be several plies of one color. The normal points from the first face to the second, and the point
+// is `depth` past the first.
+pub data Ply {
   thickness: F64,
   normal: Vector,
   depth: F64,
@@ -14,10 +15,10 @@ pub data Sheet {
   exact_normal: Vector,  // `normal` takes a roll's spiral for a circle, and this doesn't
 }
 
-pub fn Sheet.distance_to_face(self) -> F64 { min(@depth, @thickness - @depth) }
+pub fn Ply.distance_to_face(self) -> F64 { min(@depth, @thickness - @depth) }
 
-// The clay between one face of each sheet, if they're parallel and neither lies within the other.
-fn Sheet.overlap(self, other: Sheet) -> Sheet? {
+// The clay between one face of each ply, if they're parallel and neither lies within the other.
+fn Ply.overlap(self, other: Ply) -> Ply? {
   // This allows only for rounding. Any looser, and the crest of a curve could pass for flat.
   if not @exact_normal.cross(other.exact_normal).length_squared() < 1e-12 { return none }
 
@@ -26,13 +27,13 @@ fn Sheet.overlap(self, other: Sheet) -> Sheet? {
   depth = min(@depth, other_depth)
   thickness = depth + min(@thickness - @depth, other.thickness - other_depth)
   if thickness >= 0.999 * min(@thickness, other.thickness) { return none }
-  Sheet { ..self, thickness, depth }
+  Ply { ..self, thickness, depth }
 }
 
-pub fn thinnest_overlap(sheets: [Sheet]) -> Sheet? {
-  var overlaps = List<Sheet>()
-  for at, sheet in sheets {
-    overlaps.append(sheets[..at].filter_map(other => sheet.overlap(other)))
+pub fn thinnest_overlap(plies: [Ply]) -> Ply? {
+  var overlaps = List<Ply>()
+  for at, ply in plies {
+    overlaps.append(plies[..at].filter_map(other => ply.overlap(other)))
   }
 
   overlaps.min_by(overlap => overlap.thickness)
@@ -78,16 +79,16 @@ pub fn Cell.remap(edit self, axis: Axis, earlier: fn(F64) -> F64) {
   @exact_gradients[Int(axis)] = @exact_gradients[Int(axis)].scale(rate)
 }
 
-// Goes back through a warp at `point`. A cell has sheets only in a block, so this returns them as
+// Goes back through a warp at `point`. A cell has plies only in a block, so this returns them as
 // it goes from a block into a log.
-pub fn Cell.undo(edit self, warp: Warp, point: Vector) -> List<Sheet> {
-  var finished = List<Sheet>()
+pub fn Cell.undo(edit self, warp: Warp, point: Vector) -> List<Ply> {
+  var finished = List<Ply>()
   match warp {
     :quarter_turned(_) => {
       (a, b) = (warp.undo(@low), warp.undo(@high))
       (@low, @high) = (a.min(b), a.max(b))
     }
-    :squared => finished = @sheets(point)
+    :squared => finished = @plies(point)
     :rounded => {}
 
     // A box that's wound up is no longer a box, so only its ends are kept.
@@ -119,13 +120,13 @@ fn chained(gradients: [Vector; 3], rates: [Vector; 3], taper: Vector) -> [Vector
 }
 
 // A gradient has no direction at the exact core of a roll, or once it has overflowed after a
-// thousand foldings. Neither makes a sheet.
-pub fn Cell.sheets(self, point: Vector) -> List<Sheet> {
+// thousand foldings. Neither makes a ply.
+pub fn Cell.plies(self, point: Vector) -> List<Ply> {
   Axis.all.filter_map(axis => {
     gradient = @gradients[Int(axis)]
     normal = try gradient.normalize()
     rate = gradient.dot(normal)
-    Sheet {
+    Ply {
       thickness: axis.of(@high - @low) / rate,
       normal,
       depth: axis.of(point - @low) / rate,

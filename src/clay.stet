@@ -6,7 +6,7 @@
 // a piece's size and leave its points alone.
 import math { pi }
 import vectors { vec3 }
-import ./cells { Cell, Sheet }
+import ./cells { Cell, Ply }
 import ./evenness { Evenness }
 import ./space { Axis, Vector }
 import ./warps { Warp }
@@ -300,15 +300,15 @@ pub fn Clay.trace(self, piece: FormId, start: Vector) -> Origin {
   }
 }
 
-// Runs the steps backward as `trace` does, and lists the sheets that the point lies in.
-pub fn Clay.sheets_at(self, piece: FormId, start: Vector) -> List<Sheet> {
-  var form = piece, point = start, cell = Cell.whole_piece(@size(piece)), sheets = List<Sheet>()
+// Runs the steps backward as `trace` does, and lists the plies that the point lies in.
+pub fn Clay.plies_at(self, piece: FormId, start: Vector) -> List<Ply> {
+  var form = piece, point = start, cell = Cell.whole_piece(@size(piece)), plies = List<Ply>()
   loop {
     match @forms[form].source {
-      :lump(_) => return sheets + cell.sheets(point)
+      :lump(_) => return plies + cell.plies(point)
       :resized(before) => form = before
       :warped(before, warp) => {
-        sheets.append(cell.undo(warp, point))
+        plies.append(cell.undo(warp, point))
         form = before
         point = warp.undo(point)
       }

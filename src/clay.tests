@@ -128,28 +128,28 @@ test "logs stay round only when they're cut or joined end to end" {
   expect clay.shape(pair).volume().is_near(240_000.0, 1e-6)
 }
 
-fn Clay.thinnest_sheet(self, piece: FormId, point: Vector) -> Sheet {
-  @sheets_at(piece, point).min_by(sheet => sheet.thickness) else panic("every point is in a slab")
+fn Clay.thinnest_ply(self, piece: FormId, point: Vector) -> Ply {
+  @plies_at(piece, point).min_by(ply => ply.thickness) else panic("every point is in a slab")
 }
 
-test "a sheet thins as its piece is flattened, and turns with it" {
+test "a ply thins as its piece is flattened, and turns with it" {
   var clay = Clay.new()
   stack = clay.two_layers()
   flat = clay.flatten(stack, 2.0, :both_ways)
   turned = clay.turn(flat, :length, 1)
-  sheet = clay.thinnest_sheet(turned, vec3(-0.9, 0.0, 0.0))
-  expect sheet.thickness.is_near(0.5, 1e-6) and is_near(sheet.normal.abs(), vec3(1.0, 0.0, 0.0))
+  ply = clay.thinnest_ply(turned, vec3(-0.9, 0.0, 0.0))
+  expect ply.thickness.is_near(0.5, 1e-6) and is_near(ply.normal.abs(), vec3(1.0, 0.0, 0.0))
 }
 
-test "a cut trims a sheet" {
+test "a cut trims a ply" {
   var clay = Clay.new()
   stack = clay.two_layers()
   flipped = clay.turn(stack, :length, 2)
   (near, _) = clay.cut(flipped, :height, 0.8)
-  expect clay.thinnest_sheet(near, vec3(0.0, 0.95, 0.0)).thickness.is_near(1.0, 1e-6)
+  expect clay.thinnest_ply(near, vec3(0.0, 0.95, 0.0)).thickness.is_near(1.0, 1e-6)
 }
 
-test "a rolled sheet's thickness is the width of its band in the log" {
+test "a rolled ply is as thick as its band in the log is wide" {
   var clay = Clay.new()
   base = clay.slab(white, vec3(900.0, 2.0, 50.0))
   skin = clay.slab(blue, vec3(900.0, 1.0, 50.0))
@@ -160,9 +160,9 @@ test "a rolled sheet's thickness is the width of its band in the log" {
   // This crosses one whole turn of the sheet, in steps of a micron.
   points = List.filled_by(3000, i => vec3(0.0, (12.0 + F64(i) / 1000.0) / radius, 0.0))
   band = points.filter(point => clay.trace(log, point).color == blue)
-  sheet = clay.thinnest_sheet(log, band[band.size / 2])
-  expect sheet.thickness.is_near(F64(band.size) / 1000.0, 0.03)
-  expect is_near(sheet.normal, vec3(0.0, -1.0, 0.0))
+  ply = clay.thinnest_ply(log, band[band.size / 2])
+  expect ply.thickness.is_near(F64(band.size) / 1000.0, 0.03)
+  expect is_near(ply.normal, vec3(0.0, -1.0, 0.0))
 }
 
 test "a roll's rates are those of its tracing, away from its ends" {

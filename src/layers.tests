@@ -262,7 +262,7 @@ test "nor is one that's pressed together from logs and blocks" {
 }
 
 // Estimates how far a line in a random direction goes between changes of color, with no use of
-// sheets or probes. The surface counts as a change. Through flat layers, that's twice their
+// plies or probes. The surface counts as a change. Through flat layers, that's twice their
 // thickness, and through a cube, which is the least, two thirds of it.
 fn mean_run(clay: Clay, form: FormId) -> F64 {
   shape = clay.shape(form)
