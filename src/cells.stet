@@ -39,33 +39,30 @@ pub fn thinnest_overlap(plies: [Ply]) -> Ply? {
   overlaps.min_by(overlap => overlap.thickness)
 }
 
-// The corners are in the coordinates of some earlier piece. There's a gradient for each of those
-// coordinates, which says how it changes with each millimeter moved in the finished piece. In a
-// log, the corners are those that the cell would have if the log were knocked square.
-pub type Cell {
-  low: Vector,
-  high: Vector,
-  gradients: [Vector; 3],
-  tapered_gradients: [Vector; 3],  // the same, with the taper of every roll left in
-  exact_gradients: [Vector; 3],    // the same, with the slant of its spiral too
-}
+// How closely a roll is followed. A ply takes something from each of these, and they agree in clay
+// that was never rolled.
+type Detail =
+  | bent     // just the bending of its sheet, which gives a ply its thickness and its normal
+  | tapered  // the taper of its ends and its core too
+  | exact    // the slant of its spiral too
 
-const lowest: Vector = vec3(-1.0, -1.0, -1.0)
-const highest: Vector = vec3(1.0, 1.0, 1.0)
+// There's a gradient for each coordinate of some earlier piece, which says how that changes with
+// each millimeter moved in the finished piece.
+type Gradients = [Vector; 3]
+
+// The corners are in the coordinates of that earlier piece. In a log, they're those that the cell
+// would have if the log were knocked square.
+pub type Cell { low: Vector, high: Vector, by_detail: [Gradients; 3] }
+
+fn Cell.gradient(self, detail: Detail, axis: Axis) -> Vector { @by_detail[Int(detail)][Int(axis)] }
 
 pub fn Cell.whole_piece(size: Vector) -> Cell {
-  var gradients = [lowest; 3]
+  var gradients = [Vector.zero(); 3]
   for axis in Axis.all {
     gradients[Int(axis)] = axis.direction().scale(2.0 / axis.of(size))
   }
 
-  Cell {
-    low: lowest,
-    high: highest,
-    gradients,
-    tapered_gradients: gradients,
-    exact_gradients: gradients,
-  }
+  Cell { low: vec3(-1.0, -1.0, -1.0), high: vec3(1.0, 1.0, 1.0), by_detail: [gradients; 3] }
 }
 
 // Goes back through a join or a cut, which `earlier` undoes for one axis. What falls outside the
@@ -74,9 +71,7 @@ pub fn Cell.remap(edit self, axis: Axis, earlier: fn(F64) -> F64) {
   @low = axis.replaced(@low, max(earlier(axis.of(@low)), -1.0))
   @high = axis.replaced(@high, min(earlier(axis.of(@high)), 1.0))
   rate = earlier(1.0) - earlier(0.0)
-  @gradients[Int(axis)] = @gradients[Int(axis)].scale(rate)
-  @tapered_gradients[Int(axis)] = @tapered_gradients[Int(axis)].scale(rate)
-  @exact_gradients[Int(axis)] = @exact_gradients[Int(axis)].scale(rate)
+  for edit gradients in @by_detail { gradients[Int(axis)] = gradients[Int(axis)].scale(rate) }
 }
 
 // Goes back through a warp at `point`. A cell has plies only in a block, so this returns them as
@@ -97,22 +92,31 @@ pub fn Cell.undo(edit self, warp: Warp, point: Vector) -> List<Ply> {
     }
   }
 
-  exact_rates = warp.rates(point)
-  rates = warp.rates_of_bending(point) else exact_rates
-  @gradients = chained(@gradients, rates, vec3(1.0, 1.0, 1.0))
-  @tapered_gradients = chained(@tapered_gradients, rates, warp.taper(point))
-  @exact_gradients = chained(@exact_gradients, exact_rates, vec3(1.0, 1.0, 1.0))
+  exact = warp.rates(point)
+  bent = warp.rates_of_bending(point) else exact
+  for detail in Detail.all {
+    rates = match detail {
+      :bent => bent
+      :tapered => with_taper(bent, warp.taper(point))
+      :exact => exact
+    }
+
+    @by_detail[Int(detail)] = chained(@by_detail[Int(detail)], rates)
+  }
+
   finished
 }
 
+fn with_taper(rates: [Vector; 3], taper: Vector) -> [Vector; 3] {
+  [rates[0].times(taper), rates[1].times(taper), rates[2].times(taper)]
+}
+
 // The gradients from before a warp, given those from after it and the warp's rates along each axis.
-fn chained(gradients: [Vector; 3], rates: [Vector; 3], taper: Vector) -> [Vector; 3] {
+fn chained(gradients: Gradients, rates: [Vector; 3]) -> Gradients {
   var before = [Vector.zero(); 3]
   for later in Axis.all {
     for earlier in Axis.all {
-      before[Int(earlier)] += gradients[Int(later)].scale(
-        earlier.of(rates[Int(later)].times(taper))
-      )
+      before[Int(earlier)] += gradients[Int(later)].scale(earlier.of(rates[Int(later)]))
     }
   }
 
@@ -123,15 +127,15 @@ fn chained(gradients: [Vector; 3], rates: [Vector; 3], taper: Vector) -> [Vector
 // thousand foldings. Neither makes a ply.
 pub fn Cell.plies(self, point: Vector) -> List<Ply> {
   Axis.all.filter_map(axis => {
-    gradient = @gradients[Int(axis)]
+    gradient = @gradient(:bent, axis)
     normal = try gradient.normalize()
     rate = gradient.dot(normal)
     Ply {
       thickness: axis.of(@high - @low) / rate,
       normal,
       depth: axis.of(point - @low) / rate,
-      taper: max(@tapered_gradients[Int(axis)].dot(normal) / rate, 1.0),
-      exact_normal: @exact_gradients[Int(axis)].normalize() else normal,
+      taper: max(@gradient(:tapered, axis).dot(normal) / rate, 1.0),
+      exact_normal: @gradient(:exact, axis).normalize() else normal,
     }
   })
 }
