@@ -17,16 +17,24 @@ pub data Ply {
 
 pub fn Ply.distance_to_face(self) -> F64 { min(@depth, @thickness - @depth) }
 
+// Normals are parallel if the square of the sine between them is below this. It allows only for
+// rounding. Any looser, and the crest of a curve could pass for flat.
+const parallel_sine_squared = 1e-12
+
+// An overlap that keeps this share of the thinner ply is just that ply, give or take rounding.
+const whole_ply_share = 0.999
+
 // The clay between one face of each ply, if they're parallel and neither lies within the other.
 fn Ply.overlap(self, other: Ply) -> Ply? {
-  // This allows only for rounding. Any looser, and the crest of a curve could pass for flat.
-  if not @exact_normal.cross(other.exact_normal).length_squared() < 1e-12 { return none }
+  if not @exact_normal.cross(other.exact_normal).length_squared() < parallel_sine_squared {
+    return none
+  }
 
   is_same_way = @normal.dot(other.normal) > 0.0
   other_depth = if is_same_way { other.depth } else { other.thickness - other.depth }
   depth = min(@depth, other_depth)
   thickness = depth + min(@thickness - @depth, other.thickness - other_depth)
-  if thickness >= 0.999 * min(@thickness, other.thickness) { return none }
+  if thickness >= whole_ply_share * min(@thickness, other.thickness) { return none }
   Ply { ..self, thickness, depth }
 }
 
