@@ -3,7 +3,8 @@ import ./bench { Piece }
 import ./census { Census }
 import ./clay { Clay, FormId }
 import ./space { Vector }
-import ./weights { ColorId, Weights, grams_per_cubic_mm, nanograms_per_gram }
+import ./splits { is_shared_fairly, nanograms_per_gram }
+import ./weights { ColorId, Weights, grams_per_cubic_mm }
 
 pub fn slab_grams(size: Vector) -> Size {
   grams = (size.x * size.y * size.z * grams_per_cubic_mm).round()
@@ -24,7 +25,8 @@ pub fn weigh_parts(clay: Clay, whole: Weights, parts: [FormId], is_same_mix: Boo
   }
 
   // Each part is less than a gram from its share of each color, and gets just that if it's whole.
-  claim whole.is_shared_fairly(
+  claim is_shared_fairly(
+    whole,
     result.map(piece => piece.weights),
     fine_amounts(whole, holdings_of(clay, whole, parts, is_same_mix)),
   )
@@ -44,12 +46,12 @@ pub fn weigh_parts(clay: Clay, whole: Weights, parts: [FormId], is_same_mix: Boo
 
   holdings = holdings_of(clay, whole, parts, is_same_mix)
   amounts = List.filled_by(whole.color_count(), color => amounts_of(color, holdings))
-  var weights = whole.split(amounts, parts.size)
+  var weights = splits.split(whole, amounts, parts.size)
 
   // Billionths are too coarse for a very heavy piece, or for a share that's close to a tie. But
   // they come first, so that a real tie falls the same way in every kind of cut.
   fine = fine_amounts(whole, holdings)
-  var is_too_coarse = not whole.allows_split(weights, fine)
+  var is_too_coarse = not splits.allows_split(whole, weights, fine)
   if parts.size == 2 and whole.sole_color() is some(color) {
     prove fine[color].sum() == fine[color][0] + fine[color][1]
     prove weights[0].grams(color) + weights[1].grams(color) == whole.grams(color)
@@ -58,7 +60,7 @@ pub fn weigh_parts(clay: Clay, whole: Weights, parts: [FormId], is_same_mix: Boo
     }
   }
 
-  if is_too_coarse { weights = whole.split(fine, parts.size) }
+  if is_too_coarse { weights = splits.split(whole, fine, parts.size) }
   pieces_of(parts, weights)
 }
 
