@@ -1,9 +1,10 @@
 // Weighs slabs, and the parts of a cut.
+import ./accuracy { is_nearest_or_near_tie, split_accurately }
 import ./bench { Piece }
 import ./census { Census }
 import ./clay { Clay, FormId }
 import ./space { Vector }
-import ./splits { is_shared_fairly, nanograms_per_gram }
+import ./splits { is_shared_fairly }
 import ./weights { ColorId, Weights, grams_per_cubic_mm }
 
 pub fn slab_grams(size: Vector) -> Size {
@@ -35,7 +36,7 @@ pub fn weigh_parts(clay: Clay, whole: Weights, parts: [FormId], is_same_mix: Boo
   claim if parts.size == 2 and whole.sole_color() is some(color) {
     amounts = fine_amounts(whole, holdings_of(clay, whole, parts, is_same_mix))[color]
     every at in 0..2 {
-      is_nearest(
+      is_nearest_or_near_tie(
         result[at].weights.grams(color),
         whole.grams(color),
         amounts[at],
@@ -45,23 +46,8 @@ pub fn weigh_parts(clay: Clay, whole: Weights, parts: [FormId], is_same_mix: Boo
   }
 
   holdings = holdings_of(clay, whole, parts, is_same_mix)
-  amounts = List.filled_by(whole.color_count(), color => amounts_of(color, holdings))
-  var weights = splits.split(whole, amounts, parts.size)
-
-  // Billionths are too coarse for a very heavy piece, or for a share that's close to a tie. But
-  // they come first, so that a real tie falls the same way in every kind of cut.
-  fine = fine_amounts(whole, holdings)
-  var is_too_coarse = not splits.allows_split(whole, weights, fine)
-  if parts.size == 2 and whole.sole_color() is some(color) {
-    prove fine[color].sum() == fine[color][0] + fine[color][1]
-    prove weights[0].grams(color) + weights[1].grams(color) == whole.grams(color)
-    if misses_nearest(weights[0].grams(color), whole.grams(color), fine[color]) {
-      is_too_coarse = true
-    }
-  }
-
-  if is_too_coarse { weights = splits.split(whole, fine, parts.size) }
-  pieces_of(parts, weights)
+  (coarse, fine) = (coarse_amounts(whole, holdings), fine_amounts(whole, holdings))
+  pieces_of(parts, split_accurately(whole, coarse, fine, parts.size))
 }
 
 fn pieces_of(forms: [FormId], weights: [Weights]) -> List<Piece> {
@@ -72,22 +58,6 @@ fn pieces_of(forms: [FormId], weights: [Weights]) -> List<Piece> {
   }
 
   List.filled_by(forms.size, at => Piece { form: forms[at], weights: weights[at] })
-}
-
-// The share is at most half a gram from its exact value. Within a nanogram of a tie, which allows
-// for a float's rounding, either gram will do.
-spec fn is_nearest(share: Int, grams: Int, amount: Int, whole: Int) -> Bool {
-  (share * whole - grams * amount).abs() * 1_000_000_000 <= whole * 500_000_001
-}
-
-// Whether this share for the first of two parts is more than a nanogram beyond a tie.
-fn misses_nearest(share: Size, grams: Size, amounts: [Size]) -> Bool {
-  require amounts.size == 2
-  claim result == not is_nearest(share, grams, amounts[0], amounts[0] + amounts[1])
-  claim result == not is_nearest(grams - share, grams, amounts[1], amounts[0] + amounts[1])
-
-  miss = i128(share) * i128(amounts[1]) - i128(grams - share) * i128(amounts[0])
-  max(miss, -miss) * nanograms_per_gram > i128(amounts.sum()) * (nanograms_per_gram / 2 + 1)
 }
 
 fn holdings_of(clay: Clay, whole: Weights, parts: [FormId], is_same_mix: Bool) -> Holdings {
@@ -105,17 +75,18 @@ fn fractions_of(volumes: [F64]) -> List<F64> {
   })
 }
 
-// How much of a color lies in each part, with the parts measured in billionths of the piece.
-fn amounts_of(color: ColorId, holdings: Holdings) -> List<Size> {
-  samples = holdings.census.samples_of(color)
-  List.filled_by(
-    holdings.fractions.size,
-    at => samples[at] * max(count_of(holdings.fractions[at], 1e9), 1),
-  )
+// How much of each color lies in each part, with the parts measured in billionths of the piece.
+fn coarse_amounts(whole: Weights, holdings: Holdings) -> List<List<Size>> {
+  List.filled_by(whole.color_count(), color => {
+    samples = holdings.census.samples_of(color)
+    List.filled_by(holdings.fractions.size, at => {
+      samples[at] * max(count_of(holdings.fractions[at], 1e9), 1)
+    })
+  })
 }
 
-// The same for every color, to 15 digits, which is about all that a float has. Each part's rounding
-// adds to the error in their sum, so more parts get finer units, as far as a Size can hold them.
+// The same to 15 digits, which is about all that a float has. Each part's rounding adds to the
+// error in their sum, so more parts get finer units, as far as a Size can hold them.
 fn fine_amounts(whole: Weights, holdings: Holdings) -> List<List<Size>> {
   units = 5e14 * F64(min(holdings.fractions.size, 128))
   List.filled_by(whole.color_count(), color => {
