@@ -38,15 +38,6 @@ pub spec fn Clay.is_trimmed(self, form: FormId, earlier: FormId, axis: Axis, siz
   Int(before) < @forms.size and @forms[before].source is :warped(log, :squared) and log == earlier
 }
 
-// A trim by width leaves the length as it was, and a block's trim by length leaves the width.
-pub spec fn Shape.keeps_other_side_of(self, earlier: Shape, trimmed_by: Axis) -> Bool {
-  match trimmed_by {
-    :width => identical(@size.z, earlier.size.z)
-    :length => earlier.outline == :log or identical(@size.x, earlier.size.x)
-    :height => true
-  }
-}
-
 // A log is round, lies along the length, and has its diameter as its width and its height.
 pub type Outline = block | log
 
@@ -77,6 +68,12 @@ fn Shape.evened(self, outline: Outline) -> Shape {
   Shape { outline, size: vec3(side, side, @size.z) }
 }
 
+// Its size once it's brought to this extent along the axis, with both other sides giving evenly.
+pub fn Shape.drawn_to(self, extent: F64, axis: Axis) -> Vector {
+  shrink = (axis.of(@size) / extent).sqrt()
+  axis.replaced(@size.scale(shrink), extent)
+}
+
 type Form { shape: Shape, source: Source, evenness: Evenness }
 
 type Source =
@@ -84,10 +81,11 @@ type Source =
   | resized(FormId)
   | warped(FormId, Warp)
   | joined(Axis, List<Part>)
+  | rejoined(Axis, List<Part>)  // parts that were cut from one piece along that same axis
   | cut_from(FormId, Axis, Span)
 
 // A stretch of one axis of a piece, in that piece's coordinates.
-data Span { low: F64, high: F64 }
+pub data Span { low: F64, high: F64 }
 data Part { form: FormId, span: Span }
 
 // Where a point's clay started.
@@ -109,14 +107,11 @@ fn Clay.add(edit self, shape: Shape, take source: Source) -> FormId {
     :resized(before) => @forms[before].evenness
     :warped(before, warp) => @forms[before].evenness.after_warp(warp)
     :joined(axis, parts) => Evenness.of_row(parts.map(part => @forms[part.form].evenness), axis)
+    :rejoined(_, parts) => @forms[parts[0].form].evenness
     :cut_from(whole, axis, _) => @forms[whole].evenness.after_cut(axis)
   }
 
-  @push(Form { shape, source, evenness })
-}
-
-fn Clay.push(edit self, take form: Form) -> FormId {
-  @forms.push(form)
+  @forms.push(Form { shape, source, evenness })
   FormId.at(@forms, @forms.size - 1)
 }
 
@@ -134,6 +129,26 @@ pub fn Clay.join(edit self, pieces: [FormId], axis: Axis) -> FormId {
     parts.push(if stays_round { piece } else { @as_block(piece) })
   }
 
+  (shape, placed) = @row_of(parts, axis)
+  @add(shape, :joined(axis, placed))
+}
+
+// Joins two parts that were cut from one piece along the axis. A join forgets that a mix is even,
+// but these have the same one wherever their piece did.
+pub fn Clay.rejoin(edit self, near: FormId, far: FormId, axis: Axis) -> FormId {
+  require @whole_of(near, axis) is some(whole) and @whole_of(far, axis) == whole
+
+  (shape, placed) = @row_of([near, far], axis)
+  @add(shape, :rejoined(axis, placed))
+}
+
+// The piece that a part was cut from, if that was along the axis.
+fn Clay.whole_of(self, part: FormId, axis: Axis) -> FormId? {
+  if @forms[part].source is :cut_from(whole, along, _) and along == axis { whole } else { none }
+}
+
+// The shape of a row of these parts, and where each lies in it.
+fn Clay.row_of(self, parts: [FormId], axis: Axis) -> (Shape, List<Part>) {
   first = @shape(parts[0])
   depths = parts.map(part => axis.of(first.size) * @shape(part).volume() / first.volume())
   total_depth = depths.sum()
@@ -145,7 +160,7 @@ pub fn Clay.join(edit self, pieces: [FormId], axis: Axis) -> FormId {
     low = high
   }
 
-  @add(Shape { ..first, size: axis.replaced(first.size, total_depth) }, :joined(axis, placed))
+  (Shape { ..first, size: axis.replaced(first.size, total_depth) }, placed)
 }
 
 // The piece as the knife meets it. A log is cut in the round only if that shortens it.
@@ -155,36 +170,21 @@ pub fn Clay.ready_to_cut(edit self, piece: FormId, axis: Axis) -> FormId {
 
 // The part between two cuts, whose places are fractions of the axis.
 pub fn Clay.portion(edit self, piece: FormId, axis: Axis, from: F64, to: F64) -> FormId {
-  form = @ready_to_cut(piece, axis)
-  whole = @shape(form)
-  size = axis.replaced(whole.size, axis.of(whole.size) * (to - from))
   span = Span { low: 2.0 * from - 1.0, high: 2.0 * to - 1.0 }
-  @add(Shape { ..whole, size }, :cut_from(form, axis, span))
+  @cut_out(piece, axis, span, axis.of(@size(piece)) * (to - from))
 }
 
-// What's left when the same amount comes off both ends, so that it measures `kept` along the axis.
-pub fn Clay.middle(edit self, piece: FormId, axis: Axis, kept: F64) -> FormId {
-  form = @ready_to_cut(piece, axis)
-  whole = @shape(form)
-  reach = kept / axis.of(whole.size)
-  shape = Shape { ..whole, size: axis.replaced(whole.size, kept) }
-  @add(shape, :cut_from(form, axis, Span { low: -reach, high: reach }))
+// The part within the span, which measures `extent` along the axis.
+pub fn Clay.cut_out(edit self, piece: FormId, axis: Axis, span: Span, extent: F64) -> FormId {
+  require axis == :length or @shape(piece).outline == :block  // `ready_to_cut` sees to this.
+
+  whole = @shape(piece)
+  @add(Shape { ..whole, size: axis.replaced(whole.size, extent) }, :cut_from(piece, axis, span))
 }
 
-// The two ends that come off that middle, joined in their order.
-pub fn Clay.ends(edit self, piece: FormId, axis: Axis, kept: F64) -> FormId {
-  form = @ready_to_cut(piece, axis)
-  whole = @shape(form)
-  removed = axis.of(whole.size) - kept
-  share = removed / 2.0 / axis.of(whole.size)
-  near = @portion(form, axis, 0.0, share)
-  far = @portion(form, axis, 1.0 - share, 1.0)
-  joined = @join([near, far], axis)
-
-  // Their size is known better than adding them up has left it. A join forgets that a mix is
-  // even, but two ends of an even piece have the same one.
-  shape = Shape { ..whole, size: axis.replaced(whole.size, removed) }
-  @push(Form { shape, source: :resized(joined), evenness: @forms[near].evenness })
+// Gives the piece another size, which has to hold the same clay. Its pattern goes with it.
+pub fn Clay.resize(edit self, piece: FormId, size: Vector) -> FormId {
+  @add(Shape { ..@shape(piece), size }, :resized(piece))
 }
 
 // The directions in which flattened clay may spread.
@@ -200,32 +200,11 @@ pub fn Clay.flatten(edit self, piece: FormId, height: F64, spread: Spread) -> Fo
     :keeping_length => footprint / size.z
   }
 
-  @add(Shape { outline: :block, size: vec3(width, height, footprint / width) }, :resized(block))
+  @resize(block, vec3(width, height, footprint / width))
 }
 
-// Brings the piece to this extent along the axis. Its other two sides give by the same factor.
-pub fn Clay.stretch(edit self, piece: FormId, extent: F64, axis: Axis = :length) -> FormId {
-  form = @ready_to_cut(piece, axis)
-  shape = @shape(form)
-  shrink = (axis.of(shape.size) / extent).sqrt()
-  @add(Shape { ..shape, size: axis.replaced(shape.size.scale(shrink), extent) }, :resized(form))
-}
-
-// Brings the piece to this extent without a knife. Where its height alone can give, it does, so
-// that a plate which already fits its mold one way still fits.
-pub fn Clay.press_to_size(edit self, piece: FormId, axis: Axis, extent: F64) -> FormId {
-  form = @ready_to_cut(piece, axis)
-  shape = @shape(form)
-  if axis == :height or shape.outline == :log { return @stretch(form, extent, axis) }
-
-  height = shape.size.y * (axis.of(shape.size) / extent)
-  size = axis.replaced(vec3(shape.size.x, height, shape.size.z), extent)
-  @add(Shape { ..shape, size }, :resized(form))
-}
-
-// Gives joined slices their sheet's size, which is known better than adding them up has left it.
-pub fn Clay.finish_sheet(edit self, joined: FormId, size: Vector) -> FormId {
-  @add(Shape { outline: :block, size }, :resized(joined))
+pub fn Clay.stretch(edit self, piece: FormId, length: F64) -> FormId {
+  @resize(piece, @shape(piece).drawn_to(length, :length))
 }
 
 pub fn Clay.square(edit self, piece: FormId) -> FormId {
@@ -287,7 +266,7 @@ pub fn Clay.trace(self, piece: FormId, start: Vector) -> Origin {
         form = before
         point = warp.undo(point)
       }
-      :joined(axis, parts) => {
+      :joined(axis, parts) | :rejoined(axis, parts) => {
         part = part_at(parts, axis.of(point))
         form = part.form
         point = axis.replaced(point, part.span.inward(axis.of(point)))
@@ -312,7 +291,7 @@ pub fn Clay.plies_at(self, piece: FormId, start: Vector) -> List<Ply> {
         form = before
         point = warp.undo(point)
       }
-      :joined(axis, parts) => {
+      :joined(axis, parts) | :rejoined(axis, parts) => {
         part = part_at(parts, axis.of(point))
         cell.remap(axis, position => part.span.inward(position))
         form = part.form

@@ -11,8 +11,9 @@ fn Clay.two_layers(edit self) -> FormId {
 }
 
 fn Clay.cut(edit self, piece: FormId, axis: Axis, knife: F64) -> (FormId, FormId) {
-  near = @portion(piece, axis, 0.0, knife)
-  (near, @portion(piece, axis, knife, 1.0))
+  ready = @ready_to_cut(piece, axis)
+  near = @portion(ready, axis, 0.0, knife)
+  (near, @portion(ready, axis, knife, 1.0))
 }
 
 test "a stack lists its parts from the bottom" {

@@ -6,7 +6,7 @@ import ./slices { Plane }
 import ./space { Axis, millimeters_text_rounded_down }
 import ./steps { Mistake, Position, Slice, Step, Tiling, Work, is_nearly_workable, workable_sizes }
 import ./tiles { Slicing }
-import ./trims
+import ./trims { keeps_other_side }
 import ./weights { ColorId, Weights }
 
 pub type Studio { pub readonly clay: Clay, pub readonly bench: Bench }
@@ -82,7 +82,7 @@ pub fn Studio.perform(edit self, step: Step) -> Made {
   // Trimming a plate one way never undoes a trim the other way.
   claim if succeeds and step.action is :trim(axis, _) {
     before = (old @clay).shape((old @bench).pieces[step.inputs[0]].form)
-    @clay.shape(@bench.pieces[step.outputs[0]].form).keeps_other_side_of(before, axis)
+    keeps_other_side(@clay.shape(@bench.pieces[step.outputs[0]].form), before, axis)
   }
 
   claim if fails Mistake(mistake) { mistake.line == step.line }
@@ -210,7 +210,7 @@ fn make(edit clay: Clay, step: Step, used: [Piece]) -> Made {
   }
 
   claim if succeeds and step.action is :trim(axis, _) {
-    clay.shape(result.pieces[0].form).keeps_other_side_of((old clay).shape(used[0].form), axis)
+    keeps_other_side(clay.shape(result.pieces[0].form), (old clay).shape(used[0].form), axis)
   }
 
   made = match step.action {
@@ -227,7 +227,7 @@ fn make(edit clay: Clay, step: Step, used: [Piece]) -> Made {
       is_same_mix = clay.has_same_mix(used[0].form, axis)
       Made { pieces: scales.weigh_parts(clay, used[0].weights, parts, is_same_mix) }
     }
-    :trim(axis, size) => Made { pieces: trim(edit clay, used[0], axis, size, step) }
+    :trim(axis, size) => Made { pieces: trims.trim(edit clay, used[0], axis, size, step) }
     :tile(tiling) => tile(edit clay, used[0], tiling, step)
     :work(how) => one_piece(work(edit clay, used[0].form, how), used[0].weights)
   }
@@ -264,26 +264,6 @@ fn cut(edit clay: Clay, piece: FormId, axis: Axis, knives: [Position], line: Int
   }
 
   parts
-}
-
-// The piece and its scrap are weighed as the two parts of a cut.
-fn trim(edit clay: Clay, piece: Piece, axis: Axis, size: F64, step: Step) -> List<Piece> {
-  claim if succeeds {
-    result.size > 0 and clay.is_trimmed(result[0].form, piece.form, axis, size)
-  }
-
-  claim if succeeds {
-    clay.shape(result[0].form).keeps_other_side_of((old clay).shape(piece.form), axis)
-  }
-
-  form = clay.ready_to_cut(piece.form, axis)
-  if not trims.needs_knife(step, axis, size, axis.of(clay.size(form))) {
-    return [Piece { form: clay.press_to_size(form, axis, size), weights: piece.weights }]
-  }
-
-  scrap = clay.ends(form, axis, size)
-  middle = clay.middle(form, axis, size)
-  scales.weigh_parts(clay, piece.weights, [middle, scrap], clay.has_same_mix(form, axis))
 }
 
 fn tile(edit clay: Clay, cane: Piece, tiling: Tiling, step: Step) -> Made {

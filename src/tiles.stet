@@ -93,8 +93,9 @@ pub fn lay(edit clay: Clay, block: FormId, slicing: Slicing, layout: Layout?) ->
     strips.push(clay.join(strip, :width))
   }
 
+  // The sheet's size is known better than adding up its slices has left it.
   sheet = clay.join(strips, :length)
-  clay.finish_sheet(sheet, vec3(F64(columns) * size.x, thickness, F64(rows) * size.y))
+  clay.resize(sheet, vec3(F64(columns) * size.x, thickness, F64(rows) * size.y))
 }
 
 // Columns and rows count from 1.
