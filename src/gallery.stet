@@ -12,31 +12,33 @@ import ./views
 // An SVG has captions, and a PPM has just the pixels.
 pub type Format = svg | ppm
 
-// Passes each picture's file name and bytes to `save`.
-pub fn each_file<E>(
-  session: Session,
-  warning: Warning?,
-  format: Format,
-  resolution: Resolution,
-  save: fn(Str, [u8]) fails E,
-) {
-  steps = session.outcomes.size
-  for at, name in file_names(session, format) {
-    card = if at < steps {
-      step_card(session, warning, at, resolution)
-    } else {
-      slice_card(session, at - steps, resolution)
-    }
+// What a picture shows. Steps and slices are each counted from 0.
+pub type Subject = step(Size) | slice(Size)
 
-    save(name, encode(card, format))
-  }
+// Lists each picture's file name and subject. The steps' come first, and then the slices'.
+pub fn catalog(session: Session, format: Format) -> List<(Text, Subject)> {
+  (steps, looks) = (session.outcomes.size, session.looks.size)
+  List.filled_by(steps, at => (file_name("step", at, steps, format), Subject.step(at)))
+    + List.filled_by(looks, at => (file_name("slice", at, looks, format), Subject.slice(at)))
 }
 
-// The steps' pictures come first, and then the slices'.
-pub fn file_names(session: Session, format: Format) -> List<Text> {
-  (steps, looks) = (session.outcomes.size, session.looks.size)
-  List.filled_by(steps, index => file_name("step", index, steps, format))
-    + List.filled_by(looks, index => file_name("slice", index, looks, format))
+// The bytes of a picture's file.
+pub fn draw(
+  session: Session,
+  warning: Warning?,
+  subject: Subject,
+  format: Format,
+  resolution: Resolution,
+) -> List<u8> {
+  card = match subject {
+    :step(index) => step_card(session, warning, index, resolution)
+    :slice(index) => slice_card(session, index, resolution)
+  }
+
+  match format {
+    :svg => card.svg().into_bytes()
+    :ppm => card.picture.ppm()
+  }
 }
 
 fn step_card(session: Session, warning: Warning?, index: Size, resolution: Resolution) -> Card {
@@ -85,13 +87,6 @@ fn slice_card(session: Session, index: Size, resolution: Resolution) -> Card {
 
 fn shades(session: Session) -> List<Light> {
   session.palette.map(color => picture.light_of(color.shade))
-}
-
-fn encode(card: Card, format: Format) -> List<u8> {
-  match format {
-    :svg => card.svg().into_bytes()
-    :ppm => card.picture.ppm()
-  }
 }
 
 // The numbers have one width, so that the files sort in order.

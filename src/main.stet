@@ -4,7 +4,7 @@
 import cli
 import io
 import system
-import ./gallery { Format }
+import ./gallery { Format, Subject }
 import ./layers { Warning }
 import ./picture { Resolution }
 import ./recipe
@@ -34,25 +34,34 @@ type Failure =
   | write_failed(io.Error)
 
 // Nothing is saved or printed until the whole recipe has been followed without a mistake.
+claim before io.make_folders(_, _) { session.follow returned _ }
+claim before io.is_same_file(_, _) { session.follow returned _ }
 claim before save_pictures(_, _, _, _) { session.follow returned _ }
 claim before io.with_stdout(_) { session.follow returned _ }
-claim never uses files except [io.read_text, save_pictures]
+claim never uses files except [io.read_text, io.make_folders, io.is_same_file, save_pictures]
 claim never uses Stdout except [io.with_stdout, cli.read, cli.report]
 
-fn save_pictures(followed: Session, warning: Warning?, folder: Path, options: Options) {
-  io.make_folders(folder)
-  for name in gallery.file_names(followed, options.format) {
-    path: Path = "{folder}/{name}"
-    if is_recipe(path, options) { fail Failure.picture_is_recipe(path) }
-  }
+// No picture is saved until all of them have been compared with the recipe.
+claim before save_pictures(saved, _, _, _) { refuse_to_replace_recipe(pictures: saved) returned _ }
 
-  gallery.each_file(
-    followed,
-    warning,
-    options.format,
-    options.size,
-    (name, bytes) => io.save("{folder}/{name}", bytes, durable: false),
-  )
+data PictureFile { path: Path, subject: Subject }
+
+fn picture_files(followed: Session, folder: Path, format: Format) -> List<PictureFile> {
+  gallery.catalog(followed, format)
+    .map(((name, subject)) => PictureFile { path: "{folder}/{name}", subject })
+}
+
+fn save_pictures(pictures: [PictureFile], followed: Session, warning: Warning?, options: Options) {
+  for file in pictures {
+    bytes = gallery.draw(followed, warning, file.subject, options.format, options.size)
+    io.save(file.path, bytes, durable: false)
+  }
+}
+
+fn refuse_to_replace_recipe(pictures: [PictureFile], options: Options) {
+  for file in pictures {
+    if is_recipe(file.path, options) { fail Failure.picture_is_recipe(file.path) }
+  }
 }
 
 // A picture's link is followed only to see where it leads, since nothing is saved through one. If
@@ -68,7 +77,13 @@ fn run(options: Options) {
   followed = session.follow(recipe.parse(text)) catch e { fail Failure.in_recipe(e) }
   warning = layers.first_warning(followed.studio.clay, followed.outcomes, options.thin)
   if options.out is some(folder) {
-    save_pictures(followed, warning, folder.path(), options) catch io.Error(e) {
+    pictures = picture_files(followed, folder.path(), options.format)
+    {
+      // The folder comes first, so that a message about it names it, and not one of its pictures.
+      io.make_folders(folder.path())
+      refuse_to_replace_recipe(pictures, options)
+      save_pictures(pictures, followed, warning, options)
+    } catch io.Error(e) {
       fail Failure.write_failed(e)
     }
   }

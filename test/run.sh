@@ -54,6 +54,16 @@ rm o/slice-01.svg
 expect_exit 3 "$PROGRAM" r -o o
 cmp r original
 
+# No link is followed out of the folder, whether it's a picture or the recipe.
+rm o/step-01.svg
+ln r away/twin
+ln -s ../away/twin o/slice-01.svg
+expect_exit 3 "$PROGRAM" r -o o
+ln -s ../r o/link
+expect_exit 2 "$PROGRAM" o/link -o o
+expect_text err 'access is denied'
+cmp r original
+
 # A roll of a million tonnes, with the most twist, is cut exactly by length, and by width to 2%.
 cat > roll <<END
 color white white
