@@ -1,9 +1,9 @@
 // A picture with its captions, as an SVG.
 import codec
 import markup
+import ./distances { millimeters_text }
 import ./picture { Picture, backdrop }
 import ./png
-import ./space { millimeters_text }
 
 pub data Card {
   title: Text,

@@ -4,8 +4,8 @@ import parallel
 import ./clay { Clay, FormId }
 import ./sampling
 import ./session { Outcome }
+import ./sizes { is_workable }
 import ./space { Vector }
-import ./steps { is_workable }
 import ./thinness { is_below, thickness_at }
 import ./weights { ColorId }
 

@@ -10,7 +10,8 @@ import ./picture { Resolution }
 import ./recipe
 import ./report
 import ./session { Session }
-import ./steps { Mistake, is_workable }
+import ./sizes { is_workable }
+import ./steps { Mistake }
 
 type Thickness = F64 where is_workable(it), "has to be from 0.001 to 100000"
 

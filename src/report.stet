@@ -2,9 +2,9 @@
 import vectors { vec3 }
 import ./bench { Piece }
 import ./clay { Shape }
+import ./distances { millimeters_text, millimeters_text_rounded_down }
 import ./layers { Warning }
 import ./session { Session }
-import ./space { millimeters_text, millimeters_text_rounded_down }
 
 pub fn text(session: Session, warning: Warning?) -> Text {
   var report = ""

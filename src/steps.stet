@@ -64,17 +64,5 @@ pub fn Position.fraction_of(self, extent: F64) -> F64 {
   }
 }
 
-// Within these sizes, from a micron to 100 meters, the arithmetic of tracing keeps its precision.
-pub fn is_workable(millimeters: F64) -> Bool { 0.001 <= millimeters <= 100_000.0 }
-pub const workable_sizes = "from 0.001 to 100000 mm"
-
-// The same for a size that was worked out, which rounding can leave a hair beyond a limit.
-pub fn is_nearly_workable(millimeters: F64) -> Bool {
-  is_workable(millimeters * (1.0 + 1e-7)) or is_workable(millimeters * (1.0 - 1e-7))
-}
-
-// How far rounding may have left a size from what the potter knows it to be.
-pub fn slack(size: F64) -> F64 { 1e-9 * max(size, 1.0) }
-
 // Something that's wrong with a line of the recipe.
 pub data Mistake { line: Int, message: Text }

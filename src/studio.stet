@@ -1,10 +1,12 @@
 // Carries out a recipe's steps.
 import ./bench { Bench, NameError, Piece }
 import ./clay { Clay, FormId }
+import ./distances { millimeters_text_rounded_down }
 import ./scales
+import ./sizes { is_nearly_workable, workable_sizes }
 import ./slices { Plane }
-import ./space { Axis, millimeters_text_rounded_down }
-import ./steps { Mistake, Position, Slice, Step, Tiling, Work, is_nearly_workable, workable_sizes }
+import ./space { Axis }
+import ./steps { Mistake, Position, Slice, Step, Tiling, Work }
 import ./tiles { Slicing }
 import ./trims { keeps_other_side }
 import ./weights { ColorId, Weights }

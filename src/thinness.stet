@@ -5,8 +5,8 @@
 import ./cells { Ply }
 import ./clay { Clay, FormId }
 import ./probe { Probe, Run, slightest_slant }
+import ./sizes { is_workable }
 import ./space { Vector }
-import ./steps { is_workable }
 
 // A layer that's exactly at the limit isn't below it, whichever way the arithmetic has rounded.
 pub fn is_below(thickness: F64, limit: F64) -> Bool {

@@ -1,12 +1,10 @@
 // Slices a cane and lays the slices out as a sheet.
 import vectors { vec3 }
 import ./clay { Clay, FormId }
-import ./space {
-  Vector, millimeters_text, millimeters_text_rounded_down, millimeters_text_rounded_up,
-}
-import ./steps {
-  Count, Layout, Mistake, Step, Tiling, allowed_counts, is_nearly_workable, slack, workable_sizes,
-}
+import ./distances { millimeters_text, millimeters_text_rounded_down, millimeters_text_rounded_up }
+import ./sizes { is_nearly_workable, rounding_allowance, workable_sizes }
+import ./space { Vector }
+import ./steps { Count, Layout, Mistake, Step, Tiling, allowed_counts }
 
 // How a cane is sliced. The thickness is in millimeters.
 pub data Slicing { columns: Count, rows: Count, thickness: F64 }
@@ -14,7 +12,7 @@ pub data Slicing { columns: Count, rows: Count, thickness: F64 }
 // The length of cane that the slices take.
 pub fn Slicing.length(self) -> F64 { F64(@columns * @rows) * @thickness }
 
-fn is_same_size(a: F64, b: F64) -> Bool { (a - b).abs() <= slack(a) }
+fn is_same_size(a: F64, b: F64) -> Bool { (a - b).abs() <= rounding_allowance(a) }
 
 // Works out the slices for a block of this size.
 pub fn plan(step: Step, tiling: Tiling, size: Vector) -> Slicing {
@@ -47,7 +45,8 @@ pub fn plan(step: Step, tiling: Tiling, size: Vector) -> Slicing {
 
 // The fewest slices with this side that reach the distance.
 fn count_to_reach(distance: F64, side: F64, things: Str, line: Int) -> Count {
-  count = (distance / (side + slack(side))).ceil().to_int() else panic("both are workable sizes")
+  count = (distance / (side + rounding_allowance(side))).ceil().to_int()
+    else panic("both are workable sizes")
   Count.of(count) else fail Mistake {
     line,
     message: "that takes {count} {things}, but there have to be {allowed_counts}",

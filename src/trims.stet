@@ -2,9 +2,11 @@
 import vectors { vec3 }
 import ./bench { Piece }
 import ./clay { Clay, FormId, Shape, Span }
+import ./distances { millimeters_text, millimeters_text_rounded_down }
 import ./scales
-import ./space { Axis, Vector, millimeters_text, millimeters_text_rounded_down }
-import ./steps { Mistake, Step, is_workable, slack }
+import ./sizes { is_workable, rounding_allowance }
+import ./space { Axis, Vector }
+import ./steps { Mistake, Step }
 
 // A trim by width leaves the length as it was, and a block's trim by length leaves the width.
 pub spec fn keeps_other_side(trimmed: Shape, earlier: Shape, trimmed_by: Axis) -> Bool {
@@ -43,7 +45,7 @@ type Fit = short | close | long
 
 // Clay gives a little, so a piece that's within 1% of the size is close enough.
 fn fit_of(extent: F64, size: F64) -> Fit {
-  give = size / 100.0 + slack(size)
+  give = size / 100.0 + rounding_allowance(size)
   if extent < size - give { :short } else if extent > size + give { :long } else { :close }
 }
 

@@ -1,6 +1,7 @@
 // Reads the words of one line of a recipe, from left to right.
+import ./sizes { is_workable, workable_sizes }
 import ./space { Axis }
-import ./steps { Count, Mistake, Position, allowed_counts, is_workable, workable_sizes }
+import ./steps { Count, Mistake, Position, allowed_counts }
 
 pub type Words { pub readonly line: Int, all: List<Str>, at: Size = 0 }
 
