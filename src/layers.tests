@@ -1,13 +1,12 @@
 import math { pi }
 import random
 import vectors { vec3 }
-import ./recipe
-import ./session
+import ./helpers { follow }
 import ./specks { Model, Move, Other, Way }
 
 // The step's number, and the thin layer's color and thickness.
 fn warning_for(steps: Str, limit: F64) -> Text {
-  followed = session.follow(recipe.parse("color white white\ncolor blue blue\n{steps}"))
+  followed = follow(steps)
   warning = first_warning(followed.studio.clay, followed.outcomes, limit) else return "none"
   layer = warning.layer
   "{warning.step + 1} {followed.palette[layer.color].name} {layer.thickness.to_fixed(2)}"
@@ -89,7 +88,7 @@ test "a flattened stack warns just when one of its runs of color is below the li
 
 // The thinnest layer below the limit that the last step left, whatever the earlier ones did.
 fn thinnest_at_end(steps: Str, limit: F64) -> F64? {
-  followed = session.follow(recipe.parse("color white white\ncolor blue blue\n{steps}"))
+  followed = follow(steps)
   last = followed.outcomes[followed.outcomes.size - 1..]
   first_warning(followed.studio.clay, last, limit)?.layer.thickness
 }
@@ -229,14 +228,14 @@ type FewMoves = List<Move> where it.size <= 4
 // are joined to it are blue.
 fn worked(steps: Str, moves: [Move]) -> (Clay, FormId) {
   var model = Model { is_log: false, size: [30.0, 30.0, 100.0], speck: [1.137, 2.319, 3.713] }
-  var text = "color white white\ncolor blue blue\n{steps}"
+  var text = Text(steps)
   for number, move in moves {
     line = model.make(move, number)
     if not model.is_allowed() { break }
     text.add("{line}\n")
   }
 
-  studio = session.follow(recipe.parse(text)).studio
+  studio = follow(text).studio
   (studio.clay, studio.bench.look_at("it").form)
 }
 

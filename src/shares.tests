@@ -1,14 +1,10 @@
 // The grams that the parts of a cut are given, in whole recipes.
-import ./recipe
-import ./session { Session }
+import ./helpers { follow }
 import ./specks { Amount, Model, Move, Moves }
 import ./steps { Mistake }
 
+// The first three colors of the palette, in its order.
 const colors: List<Text> = ["white", "blue", "red"]
-
-fn follow(steps: Str) -> Session {
-  session.follow(recipe.parse(colors.map(color => "color {color} {color}\n").join("") + steps))
-}
 
 // Has the grams of white, blue and red in each piece that the last step made.
 fn last_grams(steps: Str) -> List<List<Int>> {

@@ -1,31 +1,8 @@
 import vectors { vec3 }
-import ./recipe
-import ./report
+import ./helpers { follow, last_notes, report_from }
 import ./sampling
-import ./session { Session }
 import ./space { Axis }
 import ./specks { Pattern }
-
-const palette = """
-  color white #ffffff
-  color blue #26407a
-  color red #b5512f
-  color green #17767a
-  color black #2b2926
-
-  """
-
-fn follow(steps: Str) -> Session { session.follow(recipe.parse(palette + steps)) }
-
-// What the report says under the last step, or the mistake in it.
-fn last_notes(steps: Str) -> Text {
-  followed = follow(steps) catch mistake {
-    expect mistake.line == (palette + steps).lines().size
-    return mistake.message
-  }
-
-  report.step_notes(followed, followed.outcomes.size - 1).join("\n")
-}
 
 // Tiles a white cane that's 40 wide, 100 long and 30 high.
 fn tiled(words: Str) -> Text {
@@ -211,14 +188,6 @@ test "a log covers by its squared sides, and an exact fit takes no extra column"
     .starts_with("1 x {count} slices")
 }
 
-// What the report says from the tile step on, up to the list of what's left.
-fn report_from_tiling(steps: Str) -> Text {
-  lines = report.text(follow(steps), none).lines()
-  start = lines.find_where(line => line.contains(": tile ")) else panic("nothing is tiled")
-  end = lines.find("") else panic("a blank line ends the steps")
-  lines[start..end].join("\n")
-}
-
 test "a rolled cane makes a mirrored plate, and its rest stays round" {
   steps = """
     slab a white 200 x 125 x 4
@@ -229,7 +198,7 @@ test "a rolled cane makes a mirrored plate, and its rest stays round" {
     slice plate by height at 100%
     """
 
-  expect report_from_tiling(steps) == """
+  expect report_from("tile", steps) == """
     Step 5: tile cane 5 x 4 thick 5 mirrored into plate cane
       5 x 4 slices, from 100 mm of cane
       plate: block 200 x 160 x 5 mm, 152 g white + 152 g blue
@@ -254,7 +223,7 @@ test "mirroring turns over the slices in even columns and rows, and those in bot
     halve front into left right by width
     """
 
-  expect report_from_tiling(steps) == """
+  expect report_from("tile", steps) == """
     Step 10: tile cane 2 x 2 mirrored into sheet
       2 x 2 slices, from 80 mm of cane
       sheet: block 100 x 80 x 20 mm, 152 g white + 38 g blue + 38 g red + 38 g green + 38 g black
@@ -284,7 +253,7 @@ test "mirrored slices meet edge to like edge" {
     cut band into front middle back at 25% 75%
     """
 
-  expect report_from_tiling(steps) == """
+  expect report_from("tile", steps) == """
     Step 8: tile cane 2 x 2 mirrored into sheet
       2 x 2 slices, from 40 mm of cane
       sheet: block 100 x 80 x 10 mm, 38 g white + 38 g blue + 38 g red + 38 g green
@@ -310,7 +279,7 @@ test "woven slices are turned clockwise" {
     halve first into near far
     """
 
-  expect report_from_tiling(steps) == """
+  expect report_from("tile", steps) == """
     Step 4: tile cane 2 x 2 thick 10 woven into sheet
       2 x 2 slices, from 40 mm of cane
       sheet: block 200 x 200 x 10 mm, 380 g white + 380 g blue
@@ -337,7 +306,7 @@ test "a staggered row's overhang fills its gap" {
     halve edge into front back
     """
 
-  expect report_from_tiling(steps) == """
+  expect report_from("tile", steps) == """
     Step 4: tile cane covering 200 x 50 thick 10 staggered into sheet spare
       2 x 2 slices, from 40 mm of cane
       sheet: block 200 x 80 x 10 mm, 152 g white + 152 g blue

@@ -1,30 +1,6 @@
 import vectors { vec3 }
-import ./recipe
-import ./report
+import ./helpers { follow, last_notes, report_from }
 import ./sampling
-import ./session { Session }
-
-const palette = "color white #ffffff\ncolor blue #26407a\ncolor red #b5512f\n"
-
-fn follow(steps: Str) -> Session { session.follow(recipe.parse(palette + steps)) }
-
-// What the report says under the last step, or the mistake in it.
-fn last_notes(steps: Str) -> Text {
-  followed = follow(steps) catch mistake {
-    expect mistake.line == (palette + steps).lines().size
-    return mistake.message
-  }
-
-  report.step_notes(followed, followed.outcomes.size - 1).join("\n")
-}
-
-// What the report says from the first trim on, up to the list of what's left.
-fn report_from_trimming(steps: Str) -> Text {
-  lines = report.text(follow(steps), none).lines()
-  start = lines.find_where(line => line.contains(": trim ")) else panic("nothing is trimmed")
-  end = lines.find("") else panic("a blank line ends the steps")
-  lines[start..end].join("\n")
-}
 
 test "a plate is trimmed by width, and then by length" {
   steps = """
@@ -35,7 +11,7 @@ test "a plate is trimmed by width, and then by length" {
     trim plate to 150 into ends
     """
 
-  expect report_from_trimming(steps) == """
+  expect report_from("trim", steps) == """
     Step 4: trim plate to 200 by width into sides
       plate: block 200 x 200 x 6 mm, 152 g white + 304 g blue
       sides: block 50 x 200 x 6 mm, 38 g white + 76 g blue
@@ -56,7 +32,7 @@ test "a log that's trimmed by length stays round, and its scrap may take a used-
     trim cane to 125 into a
     """
 
-  expect report_from_trimming(steps) == """
+  expect report_from("trim", steps) == """
     Step 7: trim cane to 125 into a
       cane: log 58 mm across and 125 long, 114 g white + 171 g blue + 342 g red
       a: log 58 mm across and 125 long, 114 g white + 171 g blue + 342 g red
@@ -70,7 +46,7 @@ test "a log that's trimmed by width is knocked square first" {
     trim bar to 30 by width into scrap
     """
 
-  expect report_from_trimming(steps) == """
+  expect report_from("trim", steps) == """
     Step 3: trim bar to 30 by width into scrap
       bar: block 30 x 100 x 40 mm, 228 g red
       scrap: block 10 x 100 x 40 mm, 76 g red
@@ -87,7 +63,7 @@ test "the scrap has the two ends in their order" {
     halve skins into under over by height
     """
 
-  expect report_from_trimming(steps) == """
+  expect report_from("trim", steps) == """
     Step 5: trim s to 6 by height into skins
       s: block 100 x 100 x 6 mm, 114 g blue
       skins: block 100 x 100 x 4 mm, 38 g white + 38 g red
@@ -104,7 +80,7 @@ test "a piece that's over by more than 1% is cut, and one that's the size is lef
     trim a to 100
     """
 
-  expect report_from_trimming(steps) == """
+  expect report_from("trim", steps) == """
     Step 2: trim a to 200 by width into scrap
       a: block 200 x 100 x 40 mm, 1520 g white
       scrap: block 2.5 x 100 x 40 mm, 19 g white
@@ -126,7 +102,7 @@ test "a plate that's within 1% of its mold both ways fits it after a trim by eac
     trim c to 200 by width
     """
 
-  expect report_from_trimming(steps) == """
+  expect report_from("trim", steps) == """
     Step 2: trim a to 200 by width
       a: block 200 x 201 x 6 mm, 461 g white
     Step 3: trim a to 200
