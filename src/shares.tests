@@ -1,6 +1,8 @@
 // The grams that the parts of a cut are given, in whole recipes.
+import math { pi }
+import vectors { vec3 }
 import ./helpers { follow }
-import ./specks { Amount, Model, Move, Moves }
+import ./specks { Amount, Model, Move, Moves, Other, Way }
 import ./steps { Mistake }
 
 // The first three colors of the palette, in its order.
@@ -11,6 +13,52 @@ fn last_grams(steps: Str) -> List<List<Int>> {
   outcomes = follow(steps).outcomes
   pieces = outcomes[outcomes.size - 1].pieces
   pieces.map(piece => List.filled_by(colors.size, color => Int(piece.weights.grams(color))))
+}
+
+test "a piece of one color is cut in two to the nearest gram, however heavy or close to a tie" {
+  (size, place, grams) = each(
+    ("100000 x 90000 x 100000", "30000", [570_000_000_000, 1_140_000_000_000]),
+    ("100 x 70 x 10", "49.99999999%", [66, 67]),
+    ("100 x 70 x 10", "50.00000001%", [67, 66]),
+  )
+
+  expect last_grams("slab it blue {size}\ncut it into a b at {place}").map(part => part[1]) == grams
+}
+
+test "a share that's just half a gram over falls as it always has" {
+  (place, near) = each((5, 9), (15, 28), (35, 67), (65, 124))
+  expect last_grams("slab it white 100 x 70 x 10\ncut it into a b at {place}")
+    == [[near, 0, 0], [133 - near, 0, 0]]
+}
+
+type Length = Int where 10 <= it <= 9999
+type Digits = Int where 0 <= it <= 4
+
+test "any block or log of one color is cut in two to the nearest gram" (
+  digits: Digits,
+  near: Length,
+  far: Length,
+  is_log: Bool,
+) {
+  side = 8 * Int(10).pow(digits)
+  slab = "slab it blue {side} x {near + far} x {side}\n{if is_log { "round it" } else { "" }}"
+  grams = last_grams(slab)[0][1]
+  share = last_grams("{slab}\ncut it into a b at {near}")[0][1]
+
+  // This is exact, and for these sizes a float's rounding is too small to tip anything but a tie.
+  expect 2 * (share * (near + far) - grams * near).abs() <= near + far
+}
+
+test "a color that weighs nothing takes none of the other's grams" {
+  crumb = "slab crumb blue 5 x 10 x 5\njoin it crumb as it by length\n"
+  expect last_grams("slab it white 5 x 100 x 5\n{crumb.repeat(10)}halve it into a b")
+    == [[5, 0, 0], [0, 0, 0]]
+}
+
+test "four equal parts of a roll share its odd grams in turn" {
+  roll = "slab a white 60 x 40 x 9\nslab b blue 60 x 40 x 9\nstack a b as it\nroll it\n"
+  expect last_grams("{roll}cut it into a b c d")
+    == [[11, 10, 0], [10, 11, 0], [10, 10, 0], [10, 10, 0]]
 }
 
 test "a part whose share is whole isn't paid for another color's rounding" {
@@ -275,4 +323,53 @@ test "so is any roll that's twisted by whole turns and split down its length" (
 test "so is any such roll that's trimmed" (roll: Roll, kept: Amount, removed: Amount) {
   cane = "{roll.recipe()}{rejoining}stretch it to {20 * (kept + removed)}\n"
   expect_estimated(cane, "trim it to {20 * kept} into scrap", [kept, removed])
+}
+
+test "a twisted log that's split down its length has each color where the twist took it" {
+  // Each half weighs 760 g. The top half is white for 0 of 180 degrees at the front, and for as
+  // many as the twist at the back, so it's a quarter white after 90 degrees, and half after 180.
+  halves = "slab a white 80 x 125 x 40\nslab b blue 80 x 125 x 40\nstack a b as it\nround it\n"
+  (degrees, white_on_top) = each((0, 0), (90, 190), (-90, 190), (180, 380), (270, 443))
+  [low, high] = last_grams("{halves}twist it {degrees}\nhalve it into a b by height")
+    else panic("there are two halves")
+  expect (high[0] - white_on_top).abs() <= 1 and (low[1] - white_on_top).abs() <= 1
+}
+
+test "each part of a cut gets the grams that the model's specks carry into it" {
+  log = Other { is_log: true, sides: (9, 8, 9) }
+  moves = each<List<Move>>(
+    [:add_slab(:height, 9, false), :roll],
+    [:add_slab(:height, 5, true), :twist(6), :turn(:height, 1)],
+    [:round, :join(:length, [log], 1), :twist(9)],
+    [:join(:width, [log], 1), :flatten(9, :neither), :roll, :turn(:width, 1), :twist(3)],
+  )
+
+  way = each(Way.all)
+  var text = "", specks_by_part = [0; 3], volume = 0.0
+  for index in 0..specks_in_slab {
+    var model = Model { is_log: false, size: [200.0, 20.0, 100.0], speck: spread_speck(index) }
+    text = "slab it white 200 x 100 x 20\n"
+    for number, move in moves { text.add("{model.make(move, number)}\n") }
+    model.face_knife(way)
+    share = model.speck[Int(way)] / model.size[Int(way)] + 0.5
+    specks_by_part[[0.15, 0.6].count(knife => knife <= share)] += 1
+    volume = model.size[0] * model.size[1] * model.size[2]
+      * if model.is_log { pi / 4.0 } else { 1.0 }
+  }
+
+  // The white slab weighs 760 g, and counting specks is good to a hundredth of that.
+  for at, part in last_grams("{text}cut it into a b c by {way.name} at 15% 60%") {
+    (white, blue) = (part[0], part[1])
+    expect F64(white).is_near(760.0 * F64(specks_by_part[at]) / F64(specks_in_slab), 7.6)
+    expect F64(white + blue).is_near(volume * 0.0019 * [0.15, 0.45, 0.4][at], 3.0)
+  }
+}
+
+const specks_in_slab = 4000
+
+// Spreads the specks evenly through the white slab.
+fn spread_speck(index: Int) -> [F64; 3] {
+  travel = vec3(0.819_172_513, 0.671_043_607, 0.549_700_478).scale(F64(index) + 0.5)
+  place = travel.map(far => far - far.floor() - 0.5).times(vec3(200.0, 20.0, 100.0))
+  [place.x, place.y, place.z]
 }
