@@ -253,7 +253,7 @@ test "a piece of one color is never measured thinner than it is" (moves: FewMove
   expect_no_layers(moves)
 }
 
-test "nor is one that's pressed together from logs and blocks" {
+test "logs and blocks of one color, pressed together, never measure thinner than their piece" {
   log = Other { is_log: true, sides: (2, 3, 4) }
   block = Other { is_log: false, sides: (7, 1, 2) }
   join = Move.join(each(Way.all), [log, each(log, block)], 1)
@@ -329,7 +329,7 @@ test "a twisted cane's skin is warned of when it becomes too thin while it's rou
   expect warning_for("{log}stretch a to 10000", 0.2) == "12 blue 0.03"
 }
 
-test "so is one that's rolled up, but not for its feathered ends" {
+test "a twisted cane's skin is warned of in a roll, but not for its feathered ends" {
   roll = """
     cut a into z a s by height at 30 45.5
     trim a to 20 by width into t
@@ -423,7 +423,7 @@ test "a skin is found whether or not its cane was twisted, and if it's even it m
   expect_same_skin(bends, tenths, workings)
 }
 
-test "so is one whose thinnest sample is right beside the thick wrapper" {
+test "a twisted skin is found when its thinnest sample is right beside the thick wrapper" {
   expect_same_skin([], 2, [:twisted, :tiled, :twisted])
 }
 
@@ -450,7 +450,7 @@ test "a knife that grazes a rolled or twisted layer leaves no skin, in a block o
   expect warning_for("{halves}{bend}\n{cut}", 0.5) == "none"
 }
 
-test "nor does one that's parallel to a seam only at the corner of a bold band" {
+test "a knife that's parallel to a seam only at the corner of a bold band leaves no skin" {
   cane = "slab a white 40 x 100 x 5\nslab b blue 40 x 100 x 9\nstack a b as it\ntwist it 3600\n"
   expect warning_for("{cane}cut it into a b by height at 59%", 1.0) == "none"
 }
@@ -480,7 +480,7 @@ test "the threads in a sheet of 4 x 19 are warned of when they're drawn out too 
   expect warning_for("{sheet}stretch it to 84.2", 0.2) == "10 blue 0.15"
 }
 
-test "so are those in every sheet up to 20 x 20, so no grid falls in step with the samples" {
+test "threads are found in every sheet up to 20 x 20, so no grid falls in step with the samples" {
   (columns, rows) = (each(1..=20), each(1..=20))
   sheet = "{threaded_cane}tile it {columns} x {rows} into it\nturn it 90 about width\n"
   drawn_out = "{sheet}stretch it to {16.0 * 400.0 / F64(columns * rows)}"

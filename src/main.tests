@@ -154,7 +154,7 @@ test "a slice has to be of a piece on the bench, and inside it" with scenarios {
   })
 }
 
-test "pictures that can't be saved" with scenarios {
+test "pictures that can't be saved end the run with 3, and no report" with scenarios {
   with_recipe(cane, () => {
     write_file("o", "a file")
     result = run_command("in --out o")
@@ -231,7 +231,7 @@ test "a bare carriage return ends a line, and its comment" with scenarios {
   })
 }
 
-test "a recipe that can't be read" with scenarios {
+test "a recipe that can't be read ends the run with 2" with scenarios {
   with_recipe(cane, () => {
     expect run_command("x")
       == CommandResult { exit_code: 2, stderr: "clay: \"x\": no such file or folder\n" }

@@ -49,7 +49,7 @@ test "a speck that's carried forward is traced back to where it began" (
   expect_round_trip(moves, place)
 }
 
-test "so is one that goes through every kind of step" {
+test "a speck is traced back through every kind of step" {
   moves: List<Move> = [
     :add_slab(:height, 3, true),
     :flatten(4, :length),
@@ -72,7 +72,7 @@ test "so is one that goes through every kind of step" {
   expect_round_trip(moves, (each(1, 6), each(2, 9), each(3, 8)))
 }
 
-test "so is one that's pressed to fit, cut in several and flattened each way, in a block or a log" {
+test "a speck in a block or a log is traced back through each join, cut, flattening and turn" {
   log = Other { is_log: true, sides: (2, 3, 4) }
   block = Other { is_log: false, sides: (7, 1, 2) }
   way = each(Way.all)
@@ -90,13 +90,13 @@ test "so is one that's pressed to fit, cut in several and flattened each way, in
   expect_round_trip([each(Move.flip, Move.roll), move], each((1, 2, 8), (6, 9, 3)))
 }
 
-test "so is one in a block or a log that's trimmed, with a knife or without" {
+test "a speck in a block or a log is traced back through a trim, with a knife or without" {
   way = each(Way.all)
   move = each(Move.trim(way, 6), Move.trim_a_hair(way, 1), Move.trim_a_hair(way, 9))
   expect_round_trip([each(Move.flip, Move.roll), move], each((1, 2, 8), (6, 9, 3)))
 }
 
-test "so is one in any sheet that's tiled from a block or a log" (
+test "a speck is traced back from any sheet that's tiled from a block or a log" (
   sheet: Sheet,
   is_log: Bool,
   place: (Amount, Amount, Amount),

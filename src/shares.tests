@@ -25,7 +25,7 @@ test "a piece of one color is cut in two to the nearest gram, however heavy or c
   expect last_grams("slab it blue {size}\ncut it into a b at {place}").map(part => part[1]) == grams
 }
 
-test "a share that's just half a gram over falls as it always has" {
+test "a tie between two unequal parts of one color falls by their sizes in billionths" {
   (place, near) = each((5, 9), (15, 28), (35, 67), (65, 124))
   expect last_grams("slab it white 100 x 70 x 10\ncut it into a b at {place}")
     == [[near, 0, 0], [133 - near, 0, 0]]
@@ -134,13 +134,13 @@ test "a plate and the rest of its twisted roll share each color by length" {
     == [[114, 342, 228], [171, 513, 342]]
 }
 
-test "so do the parts of one that was stretched and squared" {
+test "a twisted roll that was stretched and squared shares each color by length" {
   steps = "stretch it to 400\nsquare it\ncut it into front back at 25%"
   expect last_grams(twisted_roll(200, 200, [2, 5, 3], -540) + steps)
     == [[38, 95, 57], [114, 285, 171]]
 }
 
-test "so do the parts of one that's cut, twisted and cut again" {
+test "a roll that's cut, twisted and cut again shares each color by length" {
   once = twisted_roll(250, 160, [5, 2], 540) + "cut it into first it at 40\n"
   twice = once + "twist it 90\ncut it into second it at 40\n"
   expect last_grams(once) == [[95, 38, 0], [285, 114, 0]]
@@ -148,7 +148,7 @@ test "so do the parts of one that's cut, twisted and cut again" {
   expect last_grams(twice + "halve it into third fourth") == [[95, 38, 0], [95, 38, 0]]
 }
 
-test "so do the parts of two that were joined side by side" {
+test "two twisted rolls that were joined side by side share each color by length" {
   steps = "halve it into front back\njoin front back as pair\nhalve pair into near far"
   expect last_grams(twisted_roll(240, 250, [2, 4, 6], 180) + steps)
     == [[114, 228, 342], [114, 228, 342]]
@@ -257,7 +257,7 @@ test "the scrap of a cane whose ends differ isn't taken to have an even mix" {
   expect last_grams("{trim}halve scrap into a b") == [[57, 0, 0], [0, 0, 57]]
 }
 
-test "nor is the scrap from the sides of a twisted cane" {
+test "the scrap from the sides of a twisted cane isn't taken to have an even mix" {
   // The white goes from the bottom to the left, so it's in the left end more toward the back.
   cane = "slab a white 80 x 125 x 40\nslab b blue 80 x 125 x 40\nstack a b as it\ntwist it 90\n"
   trim = "{cane}halve it into it right by width\ntrim it to 20 by width into scrap\n"
@@ -279,7 +279,7 @@ test "a cane that's split along its length after it's twisted no longer has an e
   expect (front[0] - 95).abs() <= 1 and (back[1] - 95).abs() <= 1
 }
 
-test "nor does a cane that has two colors end to end, whatever is done to it or put beside it" {
+test "two colors end to end never have an even mix, whatever is done to them or put beside them" {
   ends = "slab a white 100 x 50 x 10\nslab b blue 100 x 50 x 10\njoin a b as it by length\n"
   cane = "{ends}slab c red 100 x 100 x 10\nstack {each("c it", "it c")} as it\n"
   step = each("roll it", "twist it 90", "round it", "flip it", "stretch it to 70")
@@ -306,12 +306,16 @@ test "a twisted roll that was joined end to end is halved to within a gram plus 
   expect_estimated(cane, "turn it 90 about height\nhalve it into a b by width", [1, 1])
 }
 
-test "so is any such roll, wherever it's cut by length" (roll: Roll, near: Amount, far: Amount) {
+test "any rejoined twisted roll is cut by length to within a gram plus 2%" (
+  roll: Roll,
+  near: Amount,
+  far: Amount,
+) {
   cane = "{roll.recipe()}{rejoining}stretch it to {20 * (near + far)}\n"
   expect_estimated(cane, cut_line([near, far], 20), [near, far])
 }
 
-test "so is any roll that's twisted by whole turns and split down its length" (
+test "any roll that's twisted by whole turns is split down its length to within a gram plus 2%" (
   roll: Roll,
   is_by_width: Bool,
 ) {
@@ -320,7 +324,11 @@ test "so is any roll that's twisted by whole turns and split down its length" (
   expect_estimated(cane, "halve it into a b by {way}", [1, 1])
 }
 
-test "so is any such roll that's trimmed" (roll: Roll, kept: Amount, removed: Amount) {
+test "any rejoined twisted roll is trimmed to within a gram plus 2%" (
+  roll: Roll,
+  kept: Amount,
+  removed: Amount,
+) {
   cane = "{roll.recipe()}{rejoining}stretch it to {20 * (kept + removed)}\n"
   expect_estimated(cane, "trim it to {20 * kept} into scrap", [kept, removed])
 }

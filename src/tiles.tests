@@ -9,7 +9,7 @@ fn tiled(words: Str) -> Text {
   last_notes("slab cane white 40 x 100 x 30\ntile cane {words}")
 }
 
-test "with no thickness, the whole piece is divided equally" {
+test "tiling with no thickness divides the whole piece equally" {
   expect tiled("5 x 4 into sheet")
     == "5 x 4 slices, from 100 mm of cane\nsheet: block 200 x 120 x 5 mm, 228 g white"
   expect tiled("1 x 1 into cane")
@@ -21,7 +21,7 @@ test "a sheet's size isn't tipped by adding up its slices" {
     == "7 x 9 slices, from 78.8 mm of a\nb: block 85.8 x 74.3 x 1.3 mm, 15 g red"
 }
 
-test "a sheet keeps to the old rules on names and sizes" {
+test "tiling refuses a name that's missing, taken or used up, and a sheet beyond the size limits" {
   cane = "slab cane white 2000 x 1 x 30\nslab other red 1 x 1 x 1\n"
   (line, message) = each(
     ("tile can 2 x 2 into a", "there's no piece named can"),
@@ -338,13 +338,17 @@ fn expect_even_checks(columns: Int, front_rows: Int, back_rows: Int, steps: Str)
   }
 }
 
-test "a part of a sheet is weighed rightly, even if its grid is in step with the usual samples" {
+test "a checkered sheet is cut to within 2%, even if its grid would fool a lattice of samples" {
   (columns, rows) = each((60, 17), (20, 17), (40, 34), (26, 47))
   expect_even_checks(columns, rows, 34, each("", "flip it\nflatten it to 2\n"))
 }
 
 type HalfCount = Int where 1 <= it <= 50
 
-test "so is a part of any sheet" (columns: Count, front_rows: HalfCount, back_rows: HalfCount) {
+test "any checkered sheet is cut between its rows to within 2%" (
+  columns: Count,
+  front_rows: HalfCount,
+  back_rows: HalfCount,
+) {
   expect_even_checks(columns, front_rows, back_rows, "")
 }

@@ -53,7 +53,7 @@ test "a log that's trimmed by width is knocked square first" {
     """
 }
 
-test "the scrap has the two ends in their order" {
+test "a trim's scrap has the two ends in their order" {
   steps = """
     slab a white 100 x 100 x 2
     slab b blue 100 x 100 x 6
@@ -123,7 +123,7 @@ test "a plate that's within 1% of its mold both ways fits it after a trim by eac
     """
 }
 
-test "two sides give by height or in a log by length, but one in a log that's knocked square" {
+test "with no knife, two sides give by height or in a log by length, but one in a squared log" {
   expect last_notes("slab a white 200 x 100 x 40.4\ntrim a to 40 by height")
     == "a: block 201 x 100.5 x 40 mm, 1535 g white"
   expect last_notes("slab b blue 100 x 202 x 100\nround b\ntrim b to 200")
@@ -169,7 +169,7 @@ test "a second trim needs its own scrap, and only if clay comes off" {
     == "a is already within 1% of 200 mm, so no clay comes off to become sides"
 }
 
-test "197 mm is too short for 200" {
+test "a piece that's 197 mm wide can't be trimmed to 200" {
   expect last_notes("slab a white 197 x 100 x 10\ntrim a to 200 by width")
     == "the width of a is only 197 mm, which is more than 1% short of 200"
 }
@@ -203,7 +203,7 @@ test "a piece that's just 1% over or under needs no knife, but a hair more is to
   expect last_notes("{piece}\ntrim a to {size}").contains(answer)
 }
 
-test "a piece can't give past the size limits" {
+test "a trim with no knife can't press a piece past the size limits" {
   expect last_notes("slab a red 9 x 101 x 100000\ntrim a to 100")
     == "the piece's height would no longer be from 0.001 to 100000 mm"
   expect last_notes("slab a red 100000 x 9 x 101\ntrim a to 100 by height")
