@@ -1,39 +1,78 @@
 # Slicing Kneaded Clay
 
-Shows the pattern inside colored clay before you cut it. List your slabs and steps in a recipe. The
-command prints each piece's size and weight, saves a picture after each step and of each slice, and
-warns you when layers become too thin to see. Each pixel is traced backward through the steps to the
-lump that it came from.
+This command shows a potter the pattern inside colored clay before she cuts it. You list your slabs
+and steps in a recipe. It prints each piece's size and weight, saves a picture of each step and each
+slice, and warns you when layers become too thin to see.
 
-    stet build                                # writes tmp/main
-    tmp/main examples/spiral.clay --out tmp/spiral
-    tmp/main examples/kneaded.clay --thin 0.5
-    tmp/main examples/plate.clay --out tmp/plate
+## A first recipe
+
+This recipe, which is in examples/first.clay, rolls up two slabs, looks at a slice of the roll and
+then draws it out too far. Its sizes are in millimeters.
+
+    color cream  #f3ead8
+    color indigo #26407a
+    slab a cream  150 x 70 x 4
+    slab b indigo 150 x 70 x 1
+    stack a b as cane
+    roll cane
+    slice cane
+    stretch cane to 3000
+
+Build the command and run it, from the top folder of the project:
+
+    stet build
+    tmp/main examples/first.clay --out tmp/first
+
+It prints this report:
+
+    Step 1: slab a cream 150 x 70 x 4
+      a: block 150 x 70 x 4 mm, 80 g cream
+    Step 2: slab b indigo 150 x 70 x 1
+      b: block 150 x 70 x 1 mm, 20 g indigo
+    Step 3: stack a b as cane
+      cane: block 150 x 70 x 5 mm, 80 g cream + 20 g indigo
+    Step 4: roll cane
+      cane: log 30.9 mm across and 70 long, 80 g cream + 20 g indigo
+    Step 5: stretch cane to 3000
+      cane: log 4.7 mm across and 3000 long, 80 g cream + 20 g indigo
+
+    Slice 1: cane after step 4, by length at 35 mm
+
+    Left on the bench:
+      cane: log 4.7 mm across and 3000 long, 80 g cream + 20 g indigo
+
+    Warning: step 5 (line 8) is the first with a layer thinner than 0.2 mm.
+      In cane, indigo is down to 0.15 mm.
+      That's 2.1 mm from the left, 77.4 from the front and 0.024 from the bottom.
+
+Open tmp/first/slice-01.svg in a browser to see the spiral. The pictures of the steps are beside it,
+as step-01.svg to step-05.svg. The command draws them by tracing each pixel backward through the
+steps to the lump that it came from. There are longer recipes in examples/, for a twisted spiral, a
+flower, a tiled plate and kneaded clay.
+
+## Options and exit codes
 
 | Option | Meaning |
 |-|-|
-| `-o`, `--out FOLDER` | Save step-01.svg, slice-01.svg and so on there. Without it, only the report is printed |
-| `--thin MM` | Warn of a layer thinner than this (0.2) |
-| `--format svg` or `ppm` | An SVG has captions and opens in a browser. A PPM has just the pixels |
-| `--size PIXELS` | The longer side of a slice or a view, up to 4096 (600) |
+| `-o`, `--out FOLDER` | It saves the pictures in this folder. Without one, it only prints the report. |
+| `--thin MM` | It warns of a layer that's thinner than this. The default is 0.2. |
+| `--format svg` or `ppm` | An SVG, which is the default, has captions and opens in a browser. A PPM has just the pixels. |
+| `--size PIXELS` | This is the longer side of a slice or a view, up to 4096. The default is 600. |
 
-It exits with 0, even after a warning, 1 for a mistake in the recipe, 2 for a bad option or a recipe
-that can't be read, and 3 if it can't write. The recipe may live in the output folder. But if one of
-the pictures is the recipe itself, by any path or link, it names that picture, saves nothing and
-exits with 2. Pictures of 20 steps take a few seconds, and those of 200 a few minutes, so use a
-smaller `--size` for a long recipe.
+Pictures of 20 steps take a few seconds, and those of 200 a few minutes, so use a smaller `--size`
+for a long recipe.
 
-## A recipe
+The command exits with 0 when it's done, even after a warning. It exits with 1 for a mistake in the
+recipe, with 2 for a bad option or a recipe that can't be read, and with 3 if it can't write.
 
-    color cream #f3ead8       # a comment
-    color indigo #26407a
-    slab a cream 150 x 70 x 4
-    slab b indigo 150 x 70 x 3
-    stack a b as cane
-    roll cane
-    twist cane 360
-    halve cane into left right by width
-    slice left by width at 100%
+The recipe may live in the output folder. But if one of the pictures is the recipe itself, by
+another path or a link, the command names that picture, saves nothing and exits with 2. NOTES.md has
+the finer rules, including those for a link that leads out of the folder.
+
+## Writing a recipe
+
+Each line names a color, makes a step or asks for a slice. A word that begins with `#` starts a
+comment, unless it's a color's shade.
 
 Sizes are in millimeters and angles in degrees. An AXIS is `width` (left to right), `length` (front
 to back) or `height` (bottom to top), and pieces are listed in those orders. A PLACE is a distance
@@ -94,7 +133,7 @@ knocked square, and its rest stays round. The step's picture shows the sheet fro
 
 A cut is exact when the piece has the same mix of colors all along the axis that it's cut by. Each
 color then goes by the parts' sizes: a part is less than a gram from its share, and gets just its
-share if that's a whole number. That covers:
+share if that's a whole number. These cuts are exact:
 - Cutting or trimming by length, or tiling, a cane of slabs that were stacked or joined side by side.
   It may have been rolled, twisted, stretched, flattened, squared, rounded, flipped, turned about its
   length or end for end, cut or trimmed shorter, or stacked or joined beside other such canes. Until
@@ -132,78 +171,38 @@ how many had no warning:
 | A lone thread in a log | 0 | 0 | 0 | 5 | 121 | 456 |
 | One in each slice of a sheet, up to 100 x 100 | 0 | 0 | 13 | 159 | 385 | 746 |
 
-## What's proved and what's tested
+## What's proved and what's only tested
 
-The proofs are about how a step, its weights and the warning are worked out. Reading the recipe and
-`--thin`, and passing each step's pieces on to the warning, the report and the pictures, are only
-tested.
+What's proved holds for every recipe, and what's tested holds for those that were tried. The proofs
+are about how a step, its grams and the warning are worked out. They say nothing about a run that's
+stopped by a check of an index or an overflow, which ends it rather than let it give a wrong answer.
 
-Proved about grams:
-- Only a new slab changes how many grams of each color are on the bench. So what's left at the end
-  weighs just what the slabs did, and no cut, trim or tiling loses a gram. Weighing a slab is only
-  tested.
-- Given how much of a color lies in each part of a cut, every part is less than a gram from its
-  share. It gets just its share if that's a whole number, so a part with none gets none. Finding those
-  amounts, knowing that a cut is exact and choosing who gets the odd grams are only tested.
-- When a piece of one color is cut in two, each part gets its share to the nearest gram, or either
-  gram in a tie. Measuring the two parts is only tested.
+| About | This is proved | This is only tested |
+|-|-|-|
+| Total grams | Only a new slab changes how many grams of each color are on the bench, so no cut, trim or tiling loses one. | A slab is weighed rightly. |
+| A cut's grams | Given how much of a color lies in each part, each is less than a gram from its share, and gets just its share if that's a whole number, such as 0. | Those amounts are right, an exact cut is known to be one, and the odd grams go to the right parts. |
+| One color, cut in two | Each part gets its share to the nearest gram, or either gram in a tie. | The two parts are measured rightly. |
+| Used pieces | A step uses only pieces that are on the bench, each of them once, and they're gone afterward. A slice is only of a piece on the bench. | |
+| Other pieces | A piece that a step doesn't use keeps its grams, its size and the record that its pattern is traced from. One that's worked by itself keeps its grams. | |
+| A trim's size | The piece measures just SIZE. A trim by width leaves its length as it was, and a block's trim by length leaves its width. | The right sides give, and the scrap has the right size. |
+| A trim's clay | It's the same piece, perhaps knocked square, and either pressed or cut equally at both ends. | The right one of those happens, the right part of the pattern goes to the scrap, and the same clay is at the middle. |
+| A trim's 1% | The check refuses a piece that's over 1% short, asks for a scrap if it's over 1% too long, and refuses a scrap in between. | Every trim goes by that check, with its true size. The check is right within 0.001% of those two bounds. |
+| The warning's step | It's the first at which one of a piece's 4,096 samples measures too thin, and there's a warning whenever one does. A layer that lies between the samples is missed. | A layer is measured rightly. |
+| The warning's thickness | It's below the limit, and is what was measured at a sample of one of that step's pieces, or a side of that piece. | The right color is named. |
+| A thin piece | One with a side that's thinner than the limit, by more than rounding, brings the warning at its step or earlier. | |
+| Mistakes | Once one is found, no picture is saved and no report is printed. A step or a slice that can't be carried out is blamed on its own line. | A malformed line, or a size or place that's out of range, is noticed. Lines are counted rightly. |
 
-Proved about pieces:
-- A step uses only pieces that are on the bench, each of them once, and they're gone afterward. A
-  slice too can only be of a piece on the bench.
-- A piece that a step doesn't use keeps its grams, its size and the record from which its pattern is
-  traced. A piece that's worked by itself keeps its grams.
-
-Proved about trimming:
-- A trimmed piece measures just SIZE along its axis.
-- A trim by width leaves the length as it was, and a block's trim by length leaves the width.
-- It's the same piece, perhaps knocked square, and either pressed or cut equally at both ends. Which
-  of those happens, how much of the pattern is cut away, and that the same clay is traced at its
-  middle are only tested. So are the sides that give, and the scrap's size and pattern.
-- The check of a trim refuses a piece that's over 1% short of SIZE, asks for a scrap if it's over 1%
-  too long, and refuses a scrap in between. That every trim goes by this check, with the piece's true
-  size, is only tested. So are sizes within 0.001% of those two bounds.
-
-Proved about the warning:
-- No step is skipped. The warning names the first step at which one of a piece's 4,096 samples
-  measures too thin, and there's a warning whenever one does. A layer that lies between the samples
-  is missed, and measuring a layer is only tested.
-- The thickness that it gives is below the limit. It's what was measured at a sample of one of that
-  step's pieces, or a side of that piece. The color that it names is only tested.
-- A piece with a side that's thinner than the limit, by more than rounding, always brings the warning
-  at its step or earlier.
-
-Proved about mistakes:
-- Once a mistake is found in the recipe, no picture is saved and no report is printed. Noticing a
-  malformed line, or a size or place that's out of range, is only tested.
-- A step or a slice that can't be carried out is blamed on its own line. Counting the lines is only
-  tested.
-
-Only tested:
-- Sizes and tracing, against a separate model that carries a speck forward through random recipes
-  with every kind of step.
-- Tiling: that a sheet has each slice once and unreflected, that it matches a recipe which cuts,
-  turns and joins by hand, that it and its rest have the volumes and grams of a cut, and the counts
-  for `covering`.
-- Trimming: that the piece and its scrap match a recipe which cuts in three and joins by hand, that
-  they have the grams and the picture of a cut in two, and that a piece which needs no knife keeps
-  its volume and its pattern.
-- A slice's pixels. The model's speck is followed to its pixel in five recipes, and random slices of
-  a block of eight colors are compared, pixel by pixel, with a second model. So are the faces of
-  parts that were cut along a seam, and slices along one, with their slabs' colors.
-- Measuring a layer, against the known thicknesses of stacks, twists, rings, rolls, threads and
-  trimmed skins. In random recipes, plain clay must never measure thinner than its piece, and fine
-  stripes must be found. A twisted cane's even skin must measure what an untwisted one's does, once
-  it's rounded, rolled or stretched. NOTES.md says what counts as a layer, and how exact the measure
-  is.
-- That the samples meet the threads in every sheet up to 20 x 20, where those are 1/400 of it.
-- The grams in each part of an exact cut, against its share by length, in random stacks of any weight
-  and in random twisted rolls that are worked further, then cut and tiled.
-- The grams in each part of an estimated cut, against known amounts in stacks, sheets and random
-  twisted rolls, and against the model's specks in rolled and joined clay.
-- That a run leaves its recipe alone, under each picture's name and through symbolic and hard links.
-- Reading recipes, accepting the good ones, the report's words and the pictures, including that a
-  color's area in a slice matches its weight.
-
-Checked at run time: indexes and overflow. Those checks stop the program rather than let it give a
-wrong answer. The proofs say nothing about a run that stops in that way.
+Everything else is only tested:
+- **Sizes and patterns** are compared with a separate model, which carries a speck forward through
+  random recipes with every kind of step.
+- **A slice's pixels** are compared with that model in five recipes, with a second model in random
+  slices of a block of eight colors, and with the slabs' colors at seams.
+- **Tiling and trimming** are compared with recipes that cut, turn and join by hand.
+- **The grams in a cut's parts** are compared with known shares, with the model's specks and with
+  each color's area in a slice.
+- **A layer's thickness** is compared with known ones in stacks, twists, rings, rolls, threads and
+  skins. Threads that are 1/400 of a sheet are found in every sheet up to 20 x 20. NOTES.md says
+  what counts as a layer, and how exact the measure is.
+- **A run leaves its recipe alone.** That's tried under each picture's name and through links.
+- **Reading the recipe and the options, and writing the report and the pictures,** are tried on
+  examples, and so is passing each step's pieces on to them and to the warning.

@@ -5,12 +5,14 @@ import os
 import re
 import struct
 import subprocess
+import textwrap
 import time
 import zlib
 from pathlib import Path
 from xml.etree import ElementTree
 
-EXAMPLES = Path(__file__).resolve().parent.parent / "examples"
+PROJECT = Path(__file__).resolve().parent.parent
+EXAMPLES = PROJECT / "examples"
 
 
 def clay(*arguments):
@@ -40,6 +42,16 @@ def read_svg(path):
     rows = bytearray(zlib.decompress(chunks[b"IDAT"]))
     del rows[:: 3 * width + 1]
     return width, height, bytes(rows)
+
+
+def check_readme():
+    """The README's first recipe and command print the report that it shows."""
+    blocks = re.findall(r"^    .*\n(?:\n*    .*\n)*", (PROJECT / "README.md").read_text(), re.M)
+    recipe, commands, report = map(textwrap.dedent, blocks[:3])
+    _, path, *options = commands.splitlines()[-1].split()
+    assert (PROJECT / path).read_text() == recipe
+    assert clay(PROJECT / path, *options) == report
+    assert Path(options[-1], "slice-01.svg").exists()
 
 
 def check_examples():
@@ -107,6 +119,7 @@ def check_largest_sheet():
         assert abs(blue / (width * height) - 0.25) < 0.005, layout
 
 
+check_readme()
 check_examples()
 check_weights_match_pictures()
 check_largest()
