@@ -100,23 +100,17 @@ pub fn Cell.undo(edit self, warp: Warp, point: Vector) -> List<Ply> {
     }
   }
 
-  exact = warp.rates(point)
-  bent = warp.rates_of_bending(point) else exact
-  for detail in Detail.all {
-    rates = match detail {
-      :bent => bent
-      :tapered => with_taper(bent, warp.taper(point))
-      :exact => exact
-    }
-
-    @by_detail[Int(detail)] = chained(@by_detail[Int(detail)], rates)
-  }
-
+  rates = rates_by_detail(warp, point)
+  for detail, edit gradients in @by_detail { gradients = chained(gradients, rates[detail]) }
   finished
 }
 
-fn with_taper(rates: [Vector; 3], taper: Vector) -> [Vector; 3] {
-  [rates[0].times(taper), rates[1].times(taper), rates[2].times(taper)]
+// The warp's rates along each axis, for each Detail in its order.
+fn rates_by_detail(warp: Warp, point: Vector) -> [[Vector; 3]; 3] {
+  exact = warp.rates(point)
+  bent = warp.rates_of_bending(point) else return [exact; 3]
+  taper = warp.taper(point)
+  [bent, [bent[0].times(taper), bent[1].times(taper), bent[2].times(taper)], exact]
 }
 
 // The gradients from before a warp, given those from after it and the warp's rates along each axis.

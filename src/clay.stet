@@ -80,8 +80,7 @@ type Source =
   | lump(ColorId)
   | resized(FormId)
   | warped(FormId, Warp)
-  | joined(Axis, List<Part>)
-  | rejoined(Axis, List<Part>)  // parts that were cut from one piece along that same axis
+  | joined(Axis, List<Part>, is_rejoined: Bool)  // true if `rejoin` made it
   | cut_from(FormId, Axis, Span)
 
 // A stretch of one axis of a piece, in that piece's coordinates.
@@ -106,8 +105,9 @@ fn Clay.add(edit self, shape: Shape, take source: Source) -> FormId {
     :lump(_) => Evenness.of_slab()
     :resized(before) => @forms[before].evenness
     :warped(before, warp) => @forms[before].evenness.after_warp(warp)
-    :joined(axis, parts) => Evenness.of_row(parts.map(part => @forms[part.form].evenness), axis)
-    :rejoined(_, parts) => @forms[parts[0].form].evenness
+    :joined(axis, parts, false) =>
+      Evenness.of_row(parts.map(part => @forms[part.form].evenness), axis)
+    :joined(_, parts, true) => @forms[parts[0].form].evenness
     :cut_from(whole, axis, _) => @forms[whole].evenness.after_cut(axis)
   }
 
@@ -130,7 +130,7 @@ pub fn Clay.join(edit self, pieces: [FormId], axis: Axis) -> FormId {
   }
 
   (shape, placed) = @row_of(parts, axis)
-  @add(shape, :joined(axis, placed))
+  @add(shape, :joined(axis, placed, is_rejoined: false))
 }
 
 // Joins two parts that were cut from one piece along the axis. A join forgets that a mix is even,
@@ -139,7 +139,7 @@ pub fn Clay.rejoin(edit self, near: FormId, far: FormId, axis: Axis) -> FormId {
   require @whole_of(near, axis) is some(whole) and @whole_of(far, axis) == whole
 
   (shape, placed) = @row_of([near, far], axis)
-  @add(shape, :rejoined(axis, placed))
+  @add(shape, :joined(axis, placed, is_rejoined: true))
 }
 
 // The piece that a part was cut from, if that was along the axis.
@@ -266,7 +266,7 @@ pub fn Clay.trace(self, piece: FormId, start: Vector) -> Origin {
         form = before
         point = warp.undo(point)
       }
-      :joined(axis, parts) | :rejoined(axis, parts) => {
+      :joined(axis, parts, _) => {
         part = part_at(parts, axis.of(point))
         form = part.form
         point = axis.replaced(point, part.span.inward(axis.of(point)))
@@ -291,7 +291,7 @@ pub fn Clay.plies_at(self, piece: FormId, start: Vector) -> List<Ply> {
         form = before
         point = warp.undo(point)
       }
-      :joined(axis, parts) | :rejoined(axis, parts) => {
+      :joined(axis, parts, _) => {
         part = part_at(parts, axis.of(point))
         cell.remap(axis, position => part.span.inward(position))
         form = part.form
